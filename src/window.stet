@@ -1,0 +1,95 @@
+// A window's grid: its panes, their corners, and the diagonals that can join those corners.
+//
+// Corners are numbered in reading order, and a pane has the number of its top left corner. So one
+// list can be indexed by either, and no pane has the number of a corner on the right or the bottom.
+import ./outline { Outline, Shape }
+
+// With longer sides, a corner's number wouldn't fit in the 32 bits that a union-find has for it.
+pub type Length = Int where 1 <= it <= 65_535
+
+// Read from left to right, `\` is falling and `/` is rising.
+pub type Slant = falling | rising
+
+pub data Diagonal { pane: Int, slant: Slant }
+
+// The other diagonal of the same pane.
+pub fn Diagonal.flipped(self) -> Diagonal {
+  Diagonal { pane: @pane, slant: if @slant is :falling { :rising } else { :falling } }
+}
+
+// The four places for a pane around a corner.
+pub type Quarter = upper_left | upper_right | lower_right | lower_left
+
+pub fn Quarter.clockwise(self) -> Quarter {
+  match self {
+    :upper_left => :upper_right
+    :upper_right => :lower_right
+    :lower_right => :lower_left
+    :lower_left => :upper_left
+  }
+}
+
+pub type Window {
+  pub readonly shape: Shape,
+  pub readonly columns: Length,
+  pub readonly rows: Length,
+  is_glass: List<Bool>,
+}
+
+// A window has a pane in each square whose middle is inside its outline.
+pub fn Window.new(shape: Shape, columns: Length, rows: Length) -> Window {
+  border = Outline(shape, F64(columns), F64(rows))
+  var is_glass = List<Bool>()
+  for y in 0..=rows {
+    for x in 0..=columns {
+      is_glass.push(x < columns and y < rows and border.contains(F64(x) + 0.5, F64(y) + 0.5))
+    }
+  }
+
+  Window { shape, columns, rows, is_glass }
+}
+
+// This counts the whole grid's corners, including any that are outside the window's outline.
+pub fn Window.corner_count(self) -> Size { @is_glass.size }
+
+// What to add to the number of a corner or a pane to get the one below it.
+pub fn Window.stride(self) -> Int { @columns + 1 }
+
+// A corner's column and row.
+pub fn Window.position(self, corner: Int) -> (Int, Int) { (corner % @stride(), corner / @stride()) }
+
+pub fn Window.has_pane(self, pane: Int) -> Bool { 0 <= pane < @is_glass.size and @is_glass[pane] }
+
+pub fn Window.panes(self) -> List<Int> {
+  claim every pane: Int { result.has(pane) == @has_pane(pane) }
+
+  var panes = List<Int>()
+  for pane, is_glass in @is_glass {
+    if is_glass { panes.push(pane) }
+  }
+
+  panes
+}
+
+// The corners that a diagonal joins: the upper one, and then the lower.
+pub fn Window.ends(self, diagonal: Diagonal) -> (Int, Int) {
+  match diagonal.slant {
+    :falling => (diagonal.pane, diagonal.pane + @stride() + 1)
+    :rising => (diagonal.pane + 1, diagonal.pane + @stride())
+  }
+}
+
+// A corner's spokes are the four diagonals that would touch it. Their panes may not be in the
+// window.
+pub fn Window.spoke(self, corner: Int, quarter: Quarter) -> Diagonal {
+  match quarter {
+    :upper_left => Diagonal { pane: corner - @stride() - 1, slant: :falling }
+    :upper_right => Diagonal { pane: corner - @stride(), slant: :rising }
+    :lower_right => Diagonal { pane: corner, slant: :falling }
+    :lower_left => Diagonal { pane: corner - 1, slant: :rising }
+  }
+}
+
+pub fn Window.pane_count_at(self, corner: Int) -> Int {
+  Quarter.all.count(quarter => @has_pane(@spoke(corner, quarter).pane))
+}
