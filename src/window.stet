@@ -10,7 +10,7 @@ pub type Length = Int where 1 <= it <= 65_535
 // Read from left to right, `\` is falling and `/` is rising.
 pub type Slant = falling | rising
 
-pub data Diagonal { pane: Int, slant: Slant }
+pub data Diagonal { pane: Size, slant: Slant }
 
 // The other diagonal of the same pane.
 pub fn Diagonal.flipped(self) -> Diagonal {
@@ -60,10 +60,10 @@ pub fn Window.position(self, corner: Int) -> (Int, Int) { (corner % @stride(), c
 
 pub fn Window.has_pane(self, pane: Int) -> Bool { 0 <= pane < @is_glass.size and @is_glass[pane] }
 
-pub fn Window.panes(self) -> List<Int> {
-  claim every pane: Int { result.has(pane) == @has_pane(pane) }
+pub fn Window.panes(self) -> List<Size> {
+  claim every pane: Size { result.has(pane) == @has_pane(pane) }
 
-  var panes = List<Int>()
+  var panes = List<Size>()
   for pane, is_glass in @is_glass {
     if is_glass { panes.push(pane) }
   }
@@ -79,17 +79,39 @@ pub fn Window.ends(self, diagonal: Diagonal) -> (Int, Int) {
   }
 }
 
-// A corner's spokes are the four diagonals that would touch it. Their panes may not be in the
-// window.
-pub fn Window.spoke(self, corner: Int, quarter: Quarter) -> Diagonal {
+// A corner's spokes are the diagonals that would touch it. A quarter with no pane has none.
+pub fn Window.spoke(self, corner: Size, quarter: Quarter) -> Diagonal? {
+  claim if result is some(spoke) {
+    @has_pane(spoke.pane) and (@ends(spoke).0 == corner or @ends(spoke).1 == corner)
+  }
+
   match quarter {
-    :upper_left => Diagonal { pane: corner - @stride() - 1, slant: :falling }
-    :upper_right => Diagonal { pane: corner - @stride(), slant: :rising }
-    :lower_right => Diagonal { pane: corner, slant: :falling }
-    :lower_left => Diagonal { pane: corner - 1, slant: :rising }
+    :upper_left => @diagonal(corner - @stride() - 1, :falling)
+    :upper_right => @diagonal(corner - @stride(), :rising)
+    :lower_right => @diagonal(corner, :falling)
+    :lower_left => @diagonal(corner - 1, :rising)
   }
 }
 
-pub fn Window.pane_count_at(self, corner: Int) -> Int {
-  Quarter.all.count(quarter => @has_pane(@spoke(corner, quarter).pane))
+// So counting a corner's spokes misses no line that touches it.
+pub proof fn a_diagonal_is_a_spoke_of_both_its_ends(
+  window: Window,
+  diagonal: Diagonal,
+  corner: Size,
+) {
+  require window.has_pane(diagonal.pane)
+  require window.ends(diagonal).0 == corner or window.ends(diagonal).1 == corner
+
+  claim window.spoke(corner, :upper_left) == diagonal
+    or window.spoke(corner, :upper_right) == diagonal
+    or window.spoke(corner, :lower_right) == diagonal
+    or window.spoke(corner, :lower_left) == diagonal
+}
+
+fn Window.diagonal(self, pane: Int, slant: Slant) -> Diagonal? {
+  if @has_pane(pane) { Diagonal { pane, slant } } else { none }
+}
+
+pub fn Window.pane_count_at(self, corner: Size) -> Int {
+  Quarter.all.count(quarter => @spoke(corner, quarter) is not none)
 }

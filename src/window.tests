@@ -30,6 +30,7 @@ test "the panes around a corner don't wrap to the other side" {
 
 test "each spoke ends at its corner" {
   window = Window(:rectangle, 2, 2)
-  (upper, lower) = window.ends(window.spoke(4, each(Quarter.all)))
+  spoke = window.spoke(4, each(Quarter.all)) else panic("the middle corner has four panes")
+  (upper, lower) = window.ends(spoke)
   expect upper == 4 or lower == 4
 }
