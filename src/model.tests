@@ -60,7 +60,99 @@ pub fn Picture.has_loop(self) -> Bool {
   }
 }
 
-pub fn picture(rows: [Str]) -> Picture { Picture { rows: rows.map(row => copy row.bytes) } }
+// The panes around a corner, each with the mark that would touch the corner.
+fn Picture.around(self, x: Int, y: Int) -> List<(Int, Int, u8)> {
+  panes: List<(Int, Int, u8)> = [
+    (x - 1, y - 1, '\\'),
+    (x + 1, y - 1, '/'),
+    (x - 1, y + 1, '/'),
+    (x + 1, y + 1, '\\'),
+  ]
+  panes.filter(((column, row, _)) => 0 <= row < @rows.size and 0 <= column < @rows[row].size)
+}
 
-expect picture([". . .", ` / \ `, ". . .", ` \ / `, ". . ."]).has_loop()
-expect not picture([". . .", ` \ / `, ". . .", ` / \ `, ". . ."]).has_loop()
+// How many more lines the number at this place needs, and how many panes could still give it one.
+fn Picture.missing_and_open(self, x: Int, y: Int) -> (Int, Int) {
+  panes = @around(x, y)
+  touching = panes.count(((column, row, mark)) => @rows[row][column] == mark)
+  open = panes.count(((column, row, _)) => @rows[row][column] == '?')
+  (Int(@rows[y][x] - '0') - touching, open)
+}
+
+pub fn Picture.breaks_a_rule(self) -> Bool {
+  for (x, y) in @places_of("01234") {
+    (missing, open) = @missing_and_open(x, y)
+    if missing < 0 or missing > open { return true }
+  }
+
+  @has_loop()
+}
+
+// Draws every line that counting alone can find.
+pub fn Picture.after_counting(self) -> Picture {
+  var now = copy self
+  loop {
+    before = copy now
+    for (x, y) in @places_of("01234") {
+      (missing, open) = now.missing_and_open(x, y)
+      if missing != 0 and missing != open { continue }
+      for (column, row, touching) in now.around(x, y) {
+        away: u8 = if touching == '/' { '\\' } else { '/' }
+        if now.rows[row][column] == '?' {
+          now.rows[row][column] = if missing == 0 { away } else { touching }
+        }
+      }
+    }
+
+    if now == before { return now }
+  }
+}
+
+// Finds every answer, by trying both diagonals wherever counting is stuck.
+pub fn Picture.answers(self) -> List<Picture> {
+  var guess = @after_counting()
+  if guess.breaks_a_rule() { return [] }
+  (x, y) = guess.places_of("?").first() else return [guess]
+  guess.rows[y][x] = '/'
+  rising = guess.answers()
+  guess.rows[y][x] = '\\'
+  rising + guess.answers()
+}
+
+// The numbers of a rectangular picture.
+pub fn Picture.puzzle(self) -> Puzzle {
+  numbers = @places_of(".01234").map(((x, y)) => Number.of(Int(@rows[y][x]) - Int('0')))
+  Puzzle { window: Window(:rectangle, @rows[0].size / 2, @rows.size / 2), numbers }
+}
+
+pub fn picture(text: Str) -> Picture {
+  rows = text.lines()
+  Picture { rows: rows.map(row => row.pad_end(rows[0].size).into_bytes()) }
+}
+
+test "the model tells a loop from a cross" {
+  diamond = `
+    . . .
+     / \
+    . . .
+     \ /
+    . . .
+    `
+  cross = `
+    . . .
+     \ /
+    . . .
+     / \
+    . . .
+    `
+  expect picture(diamond).has_loop() and not picture(cross).has_loop()
+}
+
+fn answers_around(middle: Str) -> Int {
+  picture(". . .\n ? ?\n. {middle} .\n ? ?\n. . .").answers().size
+}
+
+// Of the 16 ways to fill four panes, only the diamond has a loop.
+expect answers_around(".") == 15
+expect answers_around("2") == 6
+expect answers_around("0") == 0

@@ -29,6 +29,14 @@ pub spec fn Puzzle.has_answer(self, lines: [Slant?]) -> Bool {
   fills(@window, lines) and @matches(lines) and not has_loop(@window, lines)
 }
 
+pub spec fn Puzzle.has_at_most_one_answer(self) -> Bool {
+  every first: List<Slant?> {
+    every second: List<Slant?> {
+      if @has_answer(first) and @has_answer(second) { first == second }
+    }
+  }
+}
+
 // Every pane has a line, and nothing else has.
 pub spec fn fills(window: Window, lines: [Slant?]) -> Bool {
   lines.size == window.corner_count() and every pane in 0..window.corner_count() {

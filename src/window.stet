@@ -29,6 +29,8 @@ pub fn Quarter.clockwise(self) -> Quarter {
   }
 }
 
+pub fn Quarter.opposite(self) -> Quarter { @clockwise().clockwise() }
+
 pub type Window {
   pub readonly shape: Shape,
   pub readonly columns: Length,

@@ -1,0 +1,70 @@
+import random
+import ./board
+import ./model { Picture, picture, picture_of }
+import ./outline { Shape }
+import ./window { Window }
+
+// The picture's numbers, with the lines that the solver finds from them.
+fn worked(start: Picture, level: Level) -> Picture {
+  puzzle = start.puzzle()
+  picture_of(puzzle, deduce(puzzle, level))
+}
+
+test "counting draws what a number forces, and leaves the rest" {
+  expected = picture(`
+    . . . . 0
+     \ / ? \
+    . 4 . . .
+     / \ ? ?
+    . . . . .
+    `)
+
+  expect worked(expected, :easy) == expected
+  expect not solves(expected.puzzle(), each(Level.all))
+}
+
+test "a diamond's fourth side is avoided, but not by counting" {
+  expected = picture(`
+    0 . 0
+     / \
+    . . .
+     \ \
+    0 . .
+    `)
+
+  expect worked(expected, :medium) == expected and solves(expected.puzzle(), :medium)
+  expect worked(expected, :easy).places_of("?") == [(3, 3)]
+}
+
+type Small = Int where 1 <= it <= 4
+
+// A puzzle with about half of its numbers, which may well have several answers.
+fn loose_puzzle(window: Window, seed: Int) -> Puzzle {
+  var rng = random.new(seed), puzzle = model.unnumbered(window)
+  lines = board.random_lines(window, edit rng)
+  for corner in 0..window.corner_count() {
+    if rng.chance(0.5) { puzzle.numbers[corner] = lines_at(window, lines, corner) }
+  }
+
+  puzzle
+}
+
+test "the easy solver finds just what counting does" (
+  shape: Shape,
+  columns: Small,
+  rows: Small,
+  seed: u32,
+) {
+  puzzle = loose_puzzle(Window(shape, 2 * columns, 2 * rows), seed)
+  expect picture_of(puzzle, deduce(puzzle, :easy)) == picture_of(puzzle, []).after_counting()
+}
+
+test "each line that's found is in every answer" (
+  shape: Shape,
+  columns: Small,
+  level: Level,
+  seed: u32,
+) {
+  puzzle = loose_puzzle(Window(shape, columns, 3), seed)
+  expect picture_of(puzzle, deduce(puzzle, level)).answers() == picture_of(puzzle, []).answers()
+}
