@@ -1,12 +1,14 @@
 // Solves a puzzle as a reader would: a step at a time, and never by guessing.
+import graph { UnionFind }
 import ./board { Board, is_part_of }
-import ./puzzle { Puzzle, fills, is_drawn, lines_along, lines_at }
-import ./window { Diagonal, Quarter, Slant }
+import ./puzzle { Number, Puzzle, fills, is_drawn, lines_along, lines_at }
+import ./window { Diagonal, Quarter, Slant, Window }
 
 // Each level allows the steps of the one before it, and one more kind. All of them allow counting.
-pub table Level | avoids_loops: Bool {
-  easy          | false
-  medium        | true
+pub table Level | avoids_loops: Bool | pairs_panes: Bool {
+  easy          | false              | false
+  medium        | true               | false
+  hard          | true               | true
 }
 
 // Returns the lines that this level's steps can find. It may panic if the puzzle has no answer.
@@ -16,7 +18,7 @@ pub fn deduce(puzzle: Puzzle, level: Level) -> List<Slant?> {
     if puzzle.has_answer(answer) { is_part_of(result, answer) }
   }
 
-  var solver = Solver { puzzle, board: Board(puzzle.window) }
+  var solver = Solver { puzzle, board: Board(puzzle.window), alike: UnionFind() }
   loop {
     invariant solver.puzzle == puzzle
 
@@ -33,11 +35,22 @@ pub fn solves(puzzle: Puzzle, level: Level) -> Bool {
   every pane, line in lines { line is not none or not puzzle.window.has_pane(pane) }
 }
 
-type Solver { puzzle: Puzzle, board: Board, step_count: Int = 0 }
+// Panes that are in one set of `alike` must have the same slant, whichever that turns out to be.
+type Solver { puzzle: Puzzle, board: Board, alike: UnionFind, step_count: Int = 0 }
   claim @board.window == @puzzle.window
   claim every answer: List<Slant?> {
-    if @puzzle.has_answer(answer) { is_part_of(@board.lines, answer) }
+    if @puzzle.has_answer(answer) {
+      is_part_of(@board.lines, answer) and slant_alike(@alike, answer)
+    }
   }
+
+spec fn slant_alike(sets: UnionFind, lines: [Slant?]) -> Bool {
+  every a in 0..lines.size {
+    every b in 0..lines.size {
+      if sets.smallest_in_set(a) == sets.smallest_in_set(b) { lines[a] == lines[b] }
+    }
+  }
+}
 
 // Tries each kind of step once at each place.
 fn Solver.sweep(edit self, level: Level) {
@@ -46,6 +59,9 @@ fn Solver.sweep(edit self, level: Level) {
   for place in 0..@puzzle.window.corner_count() {
     @count_at(place)
     if level.avoids_loops { @avoid_loop(place) }
+    if level.pairs_panes {
+      for quarter in Quarter.all { @pair_up(place, quarter) }
+    }
   }
 }
 
@@ -98,7 +114,8 @@ fn Solver.count_at(edit self, corner: Size) {
 }
 
 // Tallies the three spokes of a corner that aren't in this quarter.
-fn Solver.tally_except(self, corner: Size, quarter: Quarter) -> Tally {
+fn Solver.tally_except(edit self, corner: Size, quarter: Quarter) -> Tally {
+  claim @puzzle == old @puzzle
   claim every answer: List<Slant?> {
     if @puzzle.has_answer(answer) {
       result.allows(
@@ -108,10 +125,35 @@ fn Solver.tally_except(self, corner: Size, quarter: Quarter) -> Tally {
     }
   }
 
-  next = @puzzle.window.spoke(corner, quarter.clockwise())
-  opposite = @puzzle.window.spoke(corner, quarter.opposite())
-  previous = @puzzle.window.spoke(corner, quarter.opposite().clockwise())
-  @tally(next).plus(@tally(opposite)).plus(@tally(previous))
+  // The middle one of the three may slant like either of the others.
+  (first, middle, last) = (quarter.clockwise(), quarter.opposite(), quarter.opposite().clockwise())
+  one_way = @tally_pair(corner, first).plus(@tally(@puzzle.window.spoke(corner, last)))
+  other_way = @tally_pair(corner, middle).plus(@tally(@puzzle.window.spoke(corner, first)))
+  Tally { least: max(one_way.least, other_way.least), most: min(one_way.most, other_way.most) }
+}
+
+// Tallies a corner's spokes in this quarter and the next. Their panes share a side, so if they
+// slant alike, exactly one of them touches the corner.
+fn Solver.tally_pair(edit self, corner: Size, quarter: Quarter) -> Tally {
+  claim @puzzle == old @puzzle
+  claim every answer: List<Slant?> {
+    if @puzzle.has_answer(answer) {
+      result.allows(pair_lines(@puzzle.window, answer, corner, quarter))
+    }
+  }
+
+  first = @puzzle.window.spoke(corner, quarter)
+  second = @puzzle.window.spoke(corner, quarter.clockwise())
+  if first is some(a) and second is some(b) and @alike.find(a.pane) == @alike.find(b.pane) {
+    return Tally { least: 1, most: 1 }
+  }
+
+  @tally(first).plus(@tally(second))
+}
+
+spec fn pair_lines(window: Window, lines: [Slant?], corner: Size, quarter: Quarter) -> Int {
+  lines_along(lines, window.spoke(corner, quarter))
+    + lines_along(lines, window.spoke(corner, quarter.clockwise()))
 }
 
 // If one of a pane's diagonals would close a loop, it has the other.
@@ -122,4 +164,45 @@ fn Solver.avoid_loop(edit self, pane: Size) {
     diagonal = Diagonal { pane, slant }
     if @board.is_open(pane) and @board.would_close_loop(diagonal) { @draw(diagonal.flipped()) }
   }
+}
+
+// Notes whether the panes in this quarter and the next must slant alike. If they must, the first
+// copies the second's line. The same pair is met the other way round at the far end of their side.
+fn Solver.pair_up(edit self, corner: Size, quarter: Quarter) {
+  claim @puzzle == old @puzzle
+
+  a = @puzzle.window.spoke(corner, quarter)?.pane else return
+  b = @puzzle.window.spoke(corner, quarter.clockwise())?.pane else return
+  if not @board.is_open(a) { return }
+
+  // If they differed, their lines would make a V, with its point at one end of the side they share.
+  far_end = @puzzle.window.corner_after(corner, quarter)
+  if not @may_make_v(corner, quarter) and not @may_make_v(far_end, quarter.opposite()) {
+    if @alike.union(a, b) { @step_count += 1 }
+  }
+
+  if @board.lines[b] is some(slant) and @alike.find(a) == @alike.find(b) {
+    @draw(Diagonal { pane: a, slant })
+  }
+}
+
+// Whether the numbers let the panes in this quarter and the next both touch the corner. Neither
+// would then touch the far end of the side that they share.
+fn Solver.may_make_v(edit self, corner: Size, quarter: Quarter) -> Bool {
+  claim @puzzle == old @puzzle
+  claim every answer: List<Slant?> {
+    if @puzzle.has_answer(answer) and pair_lines(@puzzle.window, answer, corner, quarter) == 2 {
+      result
+    }
+  }
+
+  far_end = @puzzle.window.corner_after(corner, quarter)
+  @pair_may_give(corner, quarter, 2) and @pair_may_give(far_end, quarter.opposite(), 0)
+}
+
+// Whether a corner can take this many lines from the panes in this quarter and the next.
+fn Solver.pair_may_give(edit self, corner: Size, quarter: Quarter, count: Number) -> Bool {
+  number = @puzzle.numbers[corner] else return true
+  others = @tally_pair(corner, quarter.opposite())
+  others.least <= number - count <= others.most
 }

@@ -36,6 +36,32 @@ test "a diamond's fourth side is avoided, but not by counting" {
   expect worked(expected, :easy).places_of("?") == [(3, 3)]
 }
 
+test "the panes between two 1s slant alike, so the outer ones turn away" {
+  expected = picture(`
+    . . . .
+     / ? \
+    . 1 1 .
+     \ ? /
+    . . . .
+    `)
+
+  expect worked(expected, :hard) == expected
+  expect worked(expected, :medium).places_of("?").size == 6
+}
+
+test "a 2 passes a pair that slants alike on to the next number" {
+  expected = picture(`
+    . . . .
+     ? ? /
+    1 2 3 .
+     ? ? \
+    . . . .
+    `)
+
+  expect worked(expected, :hard) == expected
+  expect worked(expected, :medium).places_of("?").size == 6
+}
+
 type Small = Int where 1 <= it <= 4
 
 // A puzzle with about half of its numbers, which may well have several answers.

@@ -114,6 +114,16 @@ fn Window.diagonal(self, pane: Int, slant: Slant) -> Diagonal? {
   if @has_pane(pane) { Diagonal { pane, slant } } else { none }
 }
 
+// The other end of the side that runs from a corner, between this quarter and the next.
+pub fn Window.corner_after(self, corner: Size, quarter: Quarter) -> Size {
+  match quarter {
+    :upper_left => corner - @stride()
+    :upper_right => corner + 1
+    :lower_right => corner + @stride()
+    :lower_left => corner - 1
+  }
+}
+
 pub fn Window.pane_count_at(self, corner: Size) -> Int {
   Quarter.all.count(quarter => @spoke(corner, quarter) is not none)
 }
