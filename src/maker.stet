@@ -1,0 +1,95 @@
+// Makes a puzzle: fills a window with lines, numbers every corner, and then thins the numbers.
+import random { Rng }
+import ./board
+import ./puzzle { Number, Puzzle, lines_at }
+import ./solver { Level, solves }
+import ./window { Slant, Window }
+
+// A window of any ordinary size needs a try or two. A tiny one may have no such puzzle at all.
+pub const max_tries = 1000
+
+pub type NoneFound {}
+
+// A finished puzzle and its key.
+pub type Design {
+  pub readonly puzzle: Puzzle,
+  pub readonly key: List<Slant?>,
+  pub readonly level: Level,
+}
+  // The key has a line in every pane, matches every number, and has no loop.
+  claim @puzzle.has_answer(@key)
+  // Nothing else does.
+  claim @puzzle.has_at_most_one_answer()
+  // The steps of its level finish it, and those of an easier level don't.
+  claim solves(@puzzle, @level)
+  claim @level is :easy or not solves(@puzzle, :easy)
+  claim @level is not :hard or not solves(@puzzle, :medium)
+
+pub fn make(window: Window, level: Level, edit rng: Rng) -> Design {
+  claim if succeeds { result.puzzle.window == window and result.level == level }
+
+  for _ in 0..max_tries {
+    key = board.random_lines(window, edit rng)
+    puzzle = thinned(fully_numbered(window, key), level, edit rng)
+    needed = easiest_level(puzzle) else panic("thinning left a puzzle that can't be solved")
+    if needed == level { return Design { puzzle, key, level } }
+  }
+
+  fail NoneFound {}
+}
+
+fn easiest_level(puzzle: Puzzle) -> Level? { Level.all.first_where(level => solves(puzzle, level)) }
+
+// Counting always solves this, since each pane is the last one open at its top left corner.
+fn fully_numbered(window: Window, lines: [Slant?]) -> Puzzle {
+  require lines.size == window.corner_count()
+  claim result.window == window and result.matches(lines)
+
+  var numbers = List<Number?>()
+  for corner in 0..window.corner_count() {
+    numbers.push(
+      if window.pane_count_at(corner) > 0 { lines_at(window, lines, corner) } else { none }
+    )
+  }
+
+  Puzzle { window, numbers }
+}
+
+// Rubs out each number that this level's steps can do without.
+fn thinned(full: Puzzle, level: Level, edit rng: Rng) -> Puzzle {
+  claim only_omits_numbers(full, result)
+
+  var puzzle = copy full
+  for corner in thinning_order(full, level, edit rng) {
+    invariant only_omits_numbers(full, puzzle)
+
+    puzzle.numbers[corner] = none
+    if not solves(puzzle, level) { puzzle.numbers[corner] = full.numbers[corner] }
+  }
+
+  puzzle
+}
+
+spec fn only_omits_numbers(full: Puzzle, thin: Puzzle) -> Bool {
+  thin.window == full.window
+    and thin.numbers.size == full.numbers.size
+    and every corner, number in thin.numbers { number is none or number == full.numbers[corner] }
+}
+
+// The first numbers to be tried are the likeliest to go, so harder puzzles start with the
+// giveaways.
+fn thinning_order(puzzle: Puzzle, level: Level, edit rng: Rng) -> List<Size> {
+  var corners = List<Size>()
+  for corner, number in puzzle.numbers {
+    if number is not none { corners.push(corner) }
+  }
+
+  rng.shuffle(edit corners)
+  if level is not :easy { corners.sort_by(corner => not is_giveaway(puzzle, corner)) }
+  corners
+}
+
+// Whether a number settles all of its panes at a glance, as a 0 or a 4 does.
+fn is_giveaway(puzzle: Puzzle, corner: Size) -> Bool {
+  puzzle.numbers[corner] == 0 or puzzle.numbers[corner] == puzzle.window.pane_count_at(corner)
+}

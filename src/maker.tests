@@ -1,0 +1,43 @@
+import ./model { picture_of }
+import ./outline { Shape }
+
+fn made(window: Window, level: Level, seed: Int) -> Design {
+  var rng = random.new(seed)
+  make(window, level, edit rng)
+}
+
+type Small = Int where 4 <= it <= 6
+
+test "a search finds the key and no other answer, and counting only finishes an easy puzzle" (
+  shape: Shape,
+  columns: Small,
+  rows: Small,
+  level: Level,
+  seed: u32,
+) {
+  design = made(Window(shape, columns, rows), level, seed)
+  bare = picture_of(design.puzzle, [])
+  key = picture_of(design.puzzle, design.key)
+  expect bare.answers() == [key]
+  expect (bare.after_counting() == key) == (level is :easy)
+}
+
+test "every number that's left is needed" {
+  design = made(Window(:gothic, 7, 9), each(Level.all), each(1..=3))
+  for corner, number in design.puzzle.numbers {
+    if number is none { continue }
+    var thinner = copy design.puzzle
+    thinner.numbers[corner] = none
+    expect not solves(thinner, design.level)
+  }
+}
+
+test "a single pane makes an easy puzzle" {
+  design = made(Window(each(Shape.all), 1, 1), :easy, 1)
+  expect design.puzzle.numbers.count(number => number is not none) == 1
+}
+
+test "a window that's too small for its level is refused" {
+  expect made(Window(:rectangle, 1, 1), :hard, 1) fails NoneFound {}
+  expect made(Window(:rectangle, 6, 1), :medium, 1) fails NoneFound {}
+}
