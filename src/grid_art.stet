@@ -1,0 +1,53 @@
+// Draws what a reader is given: the panes and the numbers. It never sees an answer.
+import markup
+import ./puzzle { Puzzle }
+import ./svg { px }
+import ./window { Quarter, Window }
+
+pub fn corner_point(window: Window, corner: Int) -> Text {
+  (x, y) = window.position(corner)
+  svg.point(F64(x), F64(y))
+}
+
+pub fn empty_panes(window: Window) -> Html {
+  side = px(1.0)
+  squares = window.panes().map(pane => "M{corner_point(window, pane)}h{side}v{side}h-{side}z")
+  """
+    <path class="panes" fill="#fff" stroke="#b4b0a8" d="{squares.join("")}"/>
+    """
+}
+
+// A heavy line along each side that has a pane on just one hand.
+pub fn rim(window: Window) -> Html {
+  var sides = ""
+  for corner in 0..window.corner_count() {
+    for quarter in Quarter.all {
+      if window.spoke(corner, quarter) is not none
+          and window.spoke(corner, quarter.clockwise()) is none {
+        far_end = window.corner_after(corner, quarter)
+        sides.add("M{corner_point(window, corner)}L{corner_point(window, far_end)}")
+      }
+    }
+  }
+
+  """
+    <path class="rim" fill="none" stroke="#26242b" stroke-width="2.5" d="{sides}"/>
+    """
+}
+
+// Each number is in a white disc of this radius.
+pub fn numbers(puzzle: Puzzle, radius: F64) -> Html {
+  var discs = List<Html>()
+  for corner in 0..puzzle.numbers.size {
+    number = puzzle.numbers[corner] else continue
+    discs.push("""
+      <g transform="translate({corner_point(puzzle.window, corner)})">
+      <circle r="{px(radius)}" fill="#fff" stroke="#26242b"/><text y="{px(radius / 2.0)}">{number}</text>
+      </g>
+      """)
+  }
+
+  """
+    <g class="numbers" font-size="{px(radius * 1.4)}" font-weight="bold" fill="#26242b">{discs}</g>
+    """
+}

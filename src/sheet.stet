@@ -1,0 +1,57 @@
+// Lays a design out as an SVG file.
+import markup
+import ./grid_art
+import ./maker { Design }
+import ./puzzle { Puzzle }
+import ./svg { px }
+import ./window { Window }
+
+// Lengths are in panes.
+const margin = 2.6
+const caption_height = 3.6
+const caption_width = 13.0
+
+const instructions: List<Text> = [
+  "Draw one diagonal in every pane. Each number counts",
+  "the lines that touch it, and no lines may close a loop.",
+  "Then color the strips between the lines.",
+]
+
+pub fn draw(design: Design, seed: u64) -> Text {
+  window = design.puzzle.window
+  label = "{design.level.name} · {window.shape.name} {window.columns} × {window.rows} · seed {seed}"
+  height = F64(window.rows) + 2.0 * margin + caption_height
+  svg.document("Diagonals in a Window: {label}", panel_width(window), height, [
+    puzzle_panel(design.puzzle, label),
+  ])
+}
+
+fn puzzle_panel(puzzle: Puzzle, label: Str) -> Html {
+  picture: Html = """
+    {grid_art.empty_panes(puzzle.window)}
+    {grid_art.rim(puzzle.window)}
+    {grid_art.numbers(puzzle, 0.28)}
+    """
+  panel(puzzle.window, picture, "Diagonals in a Window", label, instructions)
+}
+
+fn panel_width(window: Window) -> F64 { max(F64(window.columns) + 2.0 * margin, caption_width) }
+
+// A picture of a window, centered above its caption.
+fn panel(window: Window, picture: Html, heading: Str, label: Str, notes: [Text]) -> Html {
+  var note_lines = List<Html>()
+  for row, note in notes {
+    note_lines.push("<text y='{px(1.9 + 0.55 * F64(row))}'>{note}</text>\n")
+  }
+
+  caption: Html = """
+    <text y="{px(0.3)}" font-family="Georgia, serif" font-size="24" fill="#26242b">{heading}</text>
+    <text y="{px(1.05)}" font-size="12" fill="#6b675f">{label}</text>
+    <g font-size="13" fill="#26242b">{note_lines}</g>
+    """
+  middle = panel_width(window) / 2.0
+  """
+    {svg.moved(middle - F64(window.columns) / 2.0, margin, picture)}
+    {svg.moved(middle, F64(window.rows) + 2.0 * margin, caption)}
+    """
+}
