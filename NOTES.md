@@ -11,5 +11,5 @@
 3. A puzzle has exactly one answer, and a reader can reach it without guessing.
 4. A hard puzzle can't be finished by counting alone.
 5. The bare puzzle shows nothing of its answer.
-6. In the key, each strip has one tint, and the strips on the two sides of a line have different tints.
+6. In the key, each strip has one tint, and two strips that share a line have different tints.
 7. The same options and seed make the same puzzle, so a key that's printed later still fits.
