@@ -4,7 +4,7 @@ import io
 import random
 import ./maker
 import ./outline { Shape }
-import ./sheet
+import ./sheet { Show }
 import ./solver { Level }
 import ./window { Length, Window }
 
@@ -18,10 +18,13 @@ data Options {
   rows: Length = 15,       // its height in panes
   level: Level = :medium,  // how hard the puzzle is
   seed: u64?,              // repeat the puzzle with this seed in its caption
+  show: Show = :both,      // what to draw
   out: cli.File?,          // save the picture here instead of printing it
 }
 
-Options is cli.Cli { shape as "--shape", level as "--level", out as "-o --out" }
+Options is cli.Cli {
+  shape as "--shape", level as "--level", show as "--show", out as "-o --out"
+}
 
 fn main() -> u8 {
   options = cli.read<Options>("diagonals") catch e { return cli.report(e) }
@@ -35,7 +38,7 @@ fn main() -> u8 {
     )
   }
 
-  picture = sheet.draw(design, seed)
+  picture = sheet.draw(design, seed, options.show)
   io.save_or_print(options.out?.path(), add => add(picture)) catch e {
     return io.report(3, "diagonals: {e}")
   }

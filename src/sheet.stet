@@ -1,10 +1,13 @@
 // Lays a design out as an SVG file.
 import markup
+import ./glass_art
 import ./grid_art
 import ./maker { Design }
 import ./puzzle { Puzzle }
 import ./svg { px }
 import ./window { Window }
+
+pub type Show = both | puzzle | key
 
 // Lengths are in panes.
 const margin = 2.6
@@ -17,15 +20,21 @@ const instructions: List<Text> = [
   "Then color the strips between the lines.",
 ]
 
-pub fn draw(design: Design, seed: u64) -> Text {
+pub fn draw(design: Design, seed: u64, show: Show) -> Text {
   window = design.puzzle.window
   label = "{design.level.name} · {window.shape.name} {window.columns} × {window.rows} · seed {seed}"
+  width = panel_width(window)
+  panels: List<Html> = match show {
+    :both => [puzzle_panel(design.puzzle, label), svg.moved(width, 0.0, key_panel(design, label))]
+    :puzzle => [puzzle_panel(design.puzzle, label)]
+    :key => [key_panel(design, label)]
+  }
+
   height = F64(window.rows) + 2.0 * margin + caption_height
-  svg.document("Diagonals in a Window: {label}", panel_width(window), height, [
-    puzzle_panel(design.puzzle, label),
-  ])
+  svg.document("Diagonals in a Window: {label}", width * F64(panels.size), height, panels)
 }
 
+// This takes a Puzzle and not a Design, so that it can't give the answer away.
 fn puzzle_panel(puzzle: Puzzle, label: Str) -> Html {
   picture: Html = """
     {grid_art.empty_panes(puzzle.window)}
@@ -33,6 +42,17 @@ fn puzzle_panel(puzzle: Puzzle, label: Str) -> Html {
     {grid_art.numbers(puzzle, 0.28)}
     """
   panel(puzzle.window, picture, "Diagonals in a Window", label, instructions)
+}
+
+fn key_panel(design: Design, label: Str) -> Html {
+  window = design.puzzle.window
+  picture: Html = """
+    {glass_art.glass(window, design.key)}
+    {glass_art.lead(window, design.key)}
+    {grid_art.rim(window)}
+    {grid_art.numbers(design.puzzle, 0.2)}
+    """
+  panel(window, picture, "Key", label, [])
 }
 
 fn panel_width(window: Window) -> F64 { max(F64(window.columns) + 2.0 * margin, caption_width) }

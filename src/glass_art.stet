@@ -1,0 +1,55 @@
+// Draws an answer as stained glass: tinted strips, with lead between them.
+import markup
+import ./grid_art { corner_point }
+import ./strips { Strip, Tint }
+import ./window { Diagonal, Slant, Window }
+
+// Glass is pale where the light comes straight through it, and deeper toward a strip's ends.
+table shades(tint: Tint) -> (Literal, Literal) {
+  :cobalt  => ("#5b93f5", "#1c3fae")
+  :amber   => ("#ffe68a", "#f29d12")
+  :ruby    => ("#ff7468", "#bd1435")
+  :emerald => ("#86e08c", "#12884f")
+  :sky     => ("#dcf7fb", "#62bfe0")
+  :violet  => ("#cf94ee", "#7433ad")
+}
+
+pub fn glass(window: Window, lines: [Slant?]) -> Html {
+  """
+    <defs>{Tint.all.map(gradient)}</defs>
+    <g class="glass">{strips.tinted(window, lines).map(strip => piece(window, strip))}</g>
+    """
+}
+
+fn gradient(tint: Tint) -> Html {
+  (pale, deep) = shades(tint)
+  """
+    <radialGradient id="{tint.name}" cx="0.45" cy="0.4" r="0.7">
+    <stop offset="0" stop-color="{pale}"/><stop offset="1" stop-color="{deep}"/>
+    </radialGradient>
+    """
+}
+
+// A strip is a single path, so that no seam shows between its triangles.
+fn piece(window: Window, strip: Strip) -> Html {
+  triangles = strip.halves.map(half => {
+    "M{half.corners(window).map(corner => corner_point(window, corner)).join("L")}z"
+  })
+
+  """
+    <path fill="url(#{strip.tint.name})" d="{triangles.join("")}"/>
+    """
+}
+
+pub fn lead(window: Window, lines: [Slant?]) -> Html {
+  var path = ""
+  for pane, line in lines {
+    slant = line else continue
+    (upper, lower) = window.ends(Diagonal { pane, slant })
+    path.add("M{corner_point(window, upper)}L{corner_point(window, lower)}")
+  }
+
+  """
+    <path class="lead" fill="none" stroke="#26242b" stroke-width="3.5" d="{path}"/>
+    """
+}
