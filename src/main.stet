@@ -14,7 +14,7 @@ const picked_seeds = 1_000_000
 // Makes a stained glass puzzle of diagonals, as an SVG picture.
 data Options {
   shape: Shape = :gothic,  // the window's shape
-  columns: Length = 11,    // its width in panes
+  columns: Length = 10,    // its width in panes
   rows: Length = 15,       // its height in panes
   level: Level = :medium,  // how hard the puzzle is
   seed: u64?,              // repeat the puzzle with this seed in its caption

@@ -28,11 +28,11 @@ fn gothic_radius(width: F64, height: F64) -> F64 {
   if height <= width / 2.0 { height } else { min(width, height * height / width + width / 4.0) }
 }
 
+// How far the center of each top arc is past the middle. It's zero unless the top is pointed.
+pub fn Outline.overlap(self) -> F64 { max(@top_radius - @width / 2.0, 0.0) }
+
 // How far below the top the arcs meet the straight sides.
-pub fn Outline.rise(self) -> F64 {
-  overlap = max(@top_radius - @width / 2.0, 0.0)
-  (@top_radius * @top_radius - overlap * overlap).sqrt()
-}
+pub fn Outline.rise(self) -> F64 { (@top_radius * @top_radius - @overlap() * @overlap()).sqrt() }
 
 // Whether a point of the rectangle is left after its corners are rounded.
 pub fn Outline.contains(self, x: F64, y: F64) -> Bool {

@@ -1,5 +1,6 @@
 // Lays a design out as an SVG file.
 import markup
+import ./frame_art
 import ./glass_art
 import ./grid_art
 import ./maker { Design }
@@ -37,6 +38,7 @@ pub fn draw(design: Design, seed: u64, show: Show) -> Text {
 // This takes a Puzzle and not a Design, so that it can't give the answer away.
 fn puzzle_panel(puzzle: Puzzle, label: Str) -> Html {
   picture: Html = """
+    {frame_art.frame(puzzle.window.outline(), :uncolored)}
     {grid_art.empty_panes(puzzle.window)}
     {grid_art.rim(puzzle.window)}
     {grid_art.numbers(puzzle, 0.28)}
@@ -47,6 +49,7 @@ fn puzzle_panel(puzzle: Puzzle, label: Str) -> Html {
 fn key_panel(design: Design, label: Str) -> Html {
   window = design.puzzle.window
   picture: Html = """
+    {frame_art.frame(window.outline(), :colored)}
     {glass_art.glass(window, design.key)}
     {glass_art.lead(window, design.key)}
     {grid_art.rim(window)}

@@ -51,6 +51,8 @@ pub fn Window.new(shape: Shape, columns: Length, rows: Length) -> Window {
   Window { shape, columns, rows, is_glass }
 }
 
+pub fn Window.outline(self) -> Outline { Outline(@shape, F64(@columns), F64(@rows)) }
+
 // This counts the whole grid's corners, including any that are outside the window's outline.
 pub fn Window.corner_count(self) -> Size { @is_glass.size }
 

@@ -5,6 +5,6 @@ set -e
 "$PROGRAM" --seed 7 > printed.svg
 "$PROGRAM" --seed 7 --out saved.svg
 cmp printed.svg saved.svg
-grep -q 'medium · gothic 11 × 15 · seed 7' saved.svg
+grep -q 'medium · gothic 10 × 15 · seed 7' saved.svg
 
 "$PROGRAM" --help | grep -q usage
