@@ -83,14 +83,23 @@ pub fn Board.draw(edit self, diagonal: Diagonal) {
 pub fn random_lines(window: Window, edit rng: Rng) -> List<Slant?> {
   claim fills(window, result) and not has_loop(window, result)
 
-  var board = Board(window), panes = window.panes()
+  var panes = window.panes()
   rng.shuffle(edit panes)
+  fill(window, panes, _ => Slant.all[rng.below(2)])
+}
+
+// Goes through the panes in order, and gives each its wanted slant unless that would close a loop.
+pub fn fill(window: Window, panes: [Size], wanted: fn(Size) -> Slant) -> List<Slant?> {
+  proved require every pane: Size { panes.has(pane) == window.has_pane(pane) }
+  claim fills(window, result) and not has_loop(window, result)
+
+  var board = Board(window)
   for at, pane in panes {
     invariant board.window == window
     invariant every i in 0..at { not board.is_open(panes[i]) }
 
     // A pane's diagonals can't both close a loop, because those two loops would have to cross.
-    diagonal = Diagonal { pane, slant: Slant.all[rng.below(2)] }
+    diagonal = Diagonal { pane, slant: wanted(pane) }
     is_blocked = board.would_close_loop(diagonal)
     board.draw(if is_blocked { diagonal.flipped() } else { diagonal })
   }

@@ -1,6 +1,6 @@
 // Makes a puzzle: fills a window with lines, numbers every corner, and then thins the numbers.
 import random { Rng }
-import ./board
+import ./pattern
 import ./puzzle { Number, Puzzle, lines_at }
 import ./solver { Level, solves }
 import ./window { Slant, Window }
@@ -29,7 +29,7 @@ pub fn make(window: Window, level: Level, edit rng: Rng) -> Design {
   claim if succeeds { result.puzzle.window == window and result.level == level }
 
   for _ in 0..max_tries {
-    key = board.random_lines(window, edit rng)
+    key = pattern.choose_lines(window, edit rng)
     puzzle = thinned(fully_numbered(window, key), level, edit rng)
     needed = easiest_level(puzzle) else panic("thinning left a puzzle that can't be solved")
     if needed == level { return Design { puzzle, key, level } }

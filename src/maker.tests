@@ -37,6 +37,10 @@ test "a single pane makes an easy puzzle" {
   expect design.puzzle.numbers.count(number => number is not none) == 1
 }
 
+test "a small window keeps enough folds for a medium puzzle" {
+  expect made(Window(each(Shape.all), 3, 3), :medium, each(0..5)).level == :medium
+}
+
 test "a window that's too small for its level is refused" {
   expect made(Window(:rectangle, 1, 1), :hard, 1) fails NoneFound {}
   expect made(Window(:rectangle, 6, 1), :medium, 1) fails NoneFound {}

@@ -43,7 +43,7 @@ pub fn tinted(window: Window, lines: [Slant?]) -> List<Strip> {
 }
 
 // Halves that meet at a side of a pane are in the same strip.
-fn find_strips(window: Window, lines: [Slant?]) -> List<List<Half>> {
+pub fn find_strips(window: Window, lines: [Slant?]) -> List<List<Half>> {
   var joined = UnionFind(), halves = List<Half>()
   for pane in window.panes() {
     line = line_in(lines, pane) else panic("every pane has a line")

@@ -10,12 +10,14 @@ pub type Length = Int where 1 <= it <= 65_535
 // Read from left to right, `\` is falling and `/` is rising.
 pub type Slant = falling | rising
 
+pub fn Slant.other(self) -> Slant {
+  if self is :falling { :rising } else { :falling }
+}
+
 pub data Diagonal { pane: Size, slant: Slant }
 
 // The other diagonal of the same pane.
-pub fn Diagonal.flipped(self) -> Diagonal {
-  Diagonal { pane: @pane, slant: if @slant is :falling { :rising } else { :falling } }
-}
+pub fn Diagonal.flipped(self) -> Diagonal { Diagonal { pane: @pane, slant: @slant.other() } }
 
 // The four places for a pane around a corner.
 pub type Quarter = upper_left | upper_right | lower_right | lower_left
