@@ -19,12 +19,17 @@ pub fn deduce(puzzle: Puzzle, level: Level) -> List<Slant?> {
   }
 
   var solver = Solver { puzzle, board: Board(puzzle.window), alike: UnionFind() }
+  var unsettled = List.filled_by(puzzle.window.corner_count(), corner => Size(corner))
   loop {
     invariant solver.puzzle == puzzle
 
     steps_before = solver.step_count
-    solver.sweep(level)
+    solver.sweep(unsettled, level)
     if solver.step_count == steps_before { return solver.board.lines }
+
+    // Sweeping back and forth follows a chain of steps quickly, whichever way it runs.
+    unsettled.retain(corner => solver.has_open_pane_at(corner))
+    unsettled.reverse()
   }
 }
 
@@ -52,11 +57,17 @@ spec fn slant_alike(sets: UnionFind, lines: [Slant?]) -> Bool {
   }
 }
 
-// Tries each kind of step once at each place.
-fn Solver.sweep(edit self, level: Level) {
+fn Solver.has_open_pane_at(self, corner: Size) -> Bool {
+  Quarter.all.any(
+    quarter => @puzzle.window.spoke(corner, quarter) is some(spoke) and @board.is_open(spoke.pane)
+  )
+}
+
+// Tries each kind of step once at each of these corners, and in the pane that has its number.
+fn Solver.sweep(edit self, places: [Size], level: Level) {
   claim @puzzle == old @puzzle
 
-  for place in 0..@puzzle.window.corner_count() {
+  for place in places {
     @count_at(place)
     if level.avoids_loops { @avoid_loop(place) }
     if level.pairs_panes {
