@@ -1,4 +1,4 @@
-import ./model { picture_of }
+import ./model { picture, picture_of }
 import ./outline { Shape }
 
 fn made(window: Window, level: Level, seed: Int) -> Design {
@@ -30,6 +30,26 @@ test "every number that's left is needed" {
     thinner.numbers[corner] = none
     expect not solves(thinner, design.level)
   }
+}
+
+// If this changes, the seed on a page that's already printed no longer gives its key.
+test "a seed always makes the same puzzle" {
+  design = made(Window(:gothic, 5, 5), :hard, 7)
+  expected = picture(`
+    . . . . . .
+         \
+    . . . 2 . .
+       \ \ \
+    . 0 3 . 1 .
+     \ / \ \ /
+    . 2 2 . 3 .
+     \ / \ / /
+    1 . 2 3 . 1
+     \ / \ \ /
+    . . . 1 . .
+    `)
+
+  expect picture_of(design.puzzle, design.key) == expected
 }
 
 test "a single pane makes an easy puzzle" {
