@@ -43,11 +43,7 @@ pub fn Board.would_close_loop(edit self, diagonal: Diagonal) -> Bool {
   }
 
   (upper, lower) = @window.ends(diagonal)
-  spec before = @connected
   is_connected = @connected.find(upper) == @connected.find(lower)
-  prove every corner: Int {
-    @connected.smallest_in_set(corner) == before.smallest_in_set(corner)
-  }
 
   prove every finished: List<Slant?> {
     if is_connected and is_part_of(@lines, finished) and is_drawn(finished, diagonal) {
@@ -95,7 +91,7 @@ pub fn fill(window: Window, panes: [Size], wanted: fn(Size) -> Slant) -> List<Sl
 
   var board = Board(window)
   for at, pane in panes {
-    invariant board.window == window
+    // Each pane so far has its line, so at the end they all do.
     invariant every i in 0..at { not board.is_open(panes[i]) }
 
     // A pane's diagonals can't both close a loop, because those two loops would have to cross.

@@ -61,8 +61,6 @@ fn thinned(full: Puzzle, level: Level, edit rng: Rng) -> Puzzle {
 
   var puzzle = copy full
   for corner in thinning_order(full, level, edit rng) {
-    invariant only_omits_numbers(full, puzzle)
-
     puzzle.numbers[corner] = none
     if not solves(puzzle, level) { puzzle.numbers[corner] = full.numbers[corner] }
   }

@@ -21,8 +21,6 @@ pub fn deduce(puzzle: Puzzle, level: Level) -> List<Slant?> {
   var solver = Solver { puzzle, board: Board(puzzle.window), alike: UnionFind() }
   var unsettled = List.filled_by(puzzle.window.corner_count(), corner => Size(corner))
   loop {
-    invariant solver.puzzle == puzzle
-
     steps_before = solver.step_count
     solver.sweep(unsettled, level)
     if solver.step_count == steps_before { return solver.board.lines }

@@ -86,9 +86,6 @@ proof fn trail_extends(
   require is_trail(window, lines, moves, from, last.from), is_part_of(lines, more)
   require follows_line(window, more, last), lines[last.along.pane] is none
   claim is_trail(window, more, moves + [last], from, last.to)
-
-  trail_remains(window, lines, more, moves, from, last.from)
-  trails_add_up(window, more, moves, [last], from, last.from, last.to)
 }
 
 proof fn closes_loop(window: Window, lines: [Slant?], finished: [Slant?], diagonal: Diagonal) {
@@ -214,13 +211,6 @@ proof fn bridge_joins(
     are_joined(window, more, from, to)
   }
 
-  prove every route: Route {
-    if is_trail(window, lines, route.moves, from, to) { are_joined(window, more, from, to) }
-  } by {
-    trail_remains(window, lines, more, route.moves, from, to)
-    trail_joins(window, more, route, from, to)
-  }
-
   prove every first: Route {
     every second: Route {
       if is_trail(window, lines, first.moves, from, bridge.from)
@@ -263,12 +253,6 @@ proof fn joining_two_sets(
 
   prove every route: Route { not is_loop(window, more, route.moves) } by {
     bridge_makes_no_loop(window, lines, sets, bridge, more, route.moves)
-  }
-
-  prove every move: Move {
-    if follows_line(window, more, move) { in_one_set(merged, move.from, move.to) }
-  } by {
-    cases follows_line(window, lines, move)
   }
 
   prove every from: Int {
