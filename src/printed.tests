@@ -1,0 +1,123 @@
+// Reads an SVG back, so that tests can check what's really printed, and where. It calls none of the
+// code that draws.
+import ./model { Picture }
+
+pub data Element {
+  name: Text,
+  attributes: Map<Text, Text>,
+  text: Text,
+  layer: Text,         // its class, or else that of the nearest group that has one
+  origin: (F64, F64),  // where its (0, 0) is on the sheet
+}
+
+// Every element, in the order in which they're painted.
+pub fn elements(svg: Str) -> List<Element> {
+  var all = List<Element>(), unclosed = List<Element>()
+  for piece in svg.trim_prefix("<").split('<') {
+    (tag, some(text)) = piece.cut('>') else panic("a tag has no end")
+    if tag.strip_prefix("/") is some(name) {
+      expect unclosed.pop()?.name == name
+      expect text.is_blank()
+      continue
+    }
+
+    element = read_tag(tag, text.trim(), unclosed.last())
+    all.push(element)
+    if not tag.ends_with("/") { unclosed.push(element) }
+  }
+
+  expect unclosed.is_empty()
+  all
+}
+
+fn read_tag(tag: Str, text: Str, parent: Element?) -> Element {
+  (name, rest) = tag.trim_suffix("/").cut(' ')
+  quoted = (rest else "").replace("'", "\"")
+  words = quoted.split('"').list()
+  var attributes = Map<Text, Text>()
+  for pair in words.chunks(2) {
+    if pair is [key, value] { attributes[key.trim().trim_suffix("=")] = value }
+  }
+
+  (x, y) = parent?.origin else (0.0, 0.0)
+  transform = attributes.get("transform") else "translate(0,0)"
+  (right, down) = point(transform.trim_prefix("translate(").trim_suffix(")"))
+  layer = attributes.get("class") else parent?.layer else ""
+  Element { name, attributes, text, layer, origin: (x + right, y + down) }
+}
+
+fn point(text: Str) -> (F64, F64) {
+  [some(x), some(y)] = text.split(',').map(pixels => pixels.to_float()) else panic("not a point")
+  (x, y)
+}
+
+// The pieces of a path, each without its M.
+pub fn Element.subpaths(self) -> List<Text> {
+  @attributes["d"].trim_prefix("M").split('M').map(piece => copy piece)
+}
+
+// A sheet that shows one window.
+pub data Panel { elements: List<Element> }
+
+pub fn Panel.new(svg: Str) -> Panel { Panel { elements: elements(svg) } }
+
+pub fn Panel.find(self, layer: Str, name: Str) -> List<Element> {
+  @elements.filter(element => element.layer == layer and element.name == name)
+}
+
+fn Panel.rim(self) -> read Element {
+  @elements.first_where(element => element.layer == "rim") else panic("the window has no rim")
+}
+
+// Where one of an element's points, such as "30,60", is in a Picture. It has to be on a corner.
+pub fn Panel.place(self, element: Element, at: Str) -> (Int, Int) {
+  ((x, y), (left, top)) = (point(at), @rim().origin)
+  (2 * whole_panes(element.origin.0 + x - left), 2 * whole_panes(element.origin.1 + y - top))
+}
+
+fn whole_panes(pixels: F64) -> Int {
+  panes = (pixels / 30.0).to_int() else panic("not a length")
+  expect F64(30 * panes) == pixels
+  panes
+}
+
+// The panes, lines and numbers that a reader sees.
+pub fn Panel.picture(self) -> Picture {
+  rim = @rim().subpaths().map(side => @place(@rim(), side.cut('L').0))
+  right = rim.map(corner => corner.0).max() else panic("the rim is empty")
+  bottom = rim.map(corner => corner.1).max() else panic("the rim is empty")
+  var rows = List.filled_by(bottom + 1, y => {
+    List.filled_by(right + 1, x => if x % 2 == 0 and y % 2 == 0 { u8('.') } else { u8(' ') })
+  })
+
+  for path in @find("panes", "path") {
+    for square in path.subpaths() {
+      (x, y) = @place(path, square.trim_suffix("h30v30h-30z"))
+      rows[y + 1][x + 1] = '?'
+    }
+  }
+
+  for path in @find("lead", "path") {
+    for line in path.subpaths() {
+      ends = line.split('L').map(end => @place(path, end))
+      [(x, y), (far_x, far_y)] = ends else panic("a line has two ends")
+      expect (far_x - x).abs() == 2 and far_y - y == 2
+      expect rows[y + 1][(x + far_x) / 2] == ' '
+      rows[y + 1][(x + far_x) / 2] = if far_x > x { '\\' } else { '/' }
+    }
+  }
+
+  for number in @find("numbers", "text") {
+    (x, y) = @place(number, "0,0")
+    expect number.text.size == 1 and rows[y][x] == '.'
+    rows[y][x] = number.text[0]
+  }
+
+  Picture { rows }
+}
+
+test "an element is moved by each group that it's in" {
+  svg = `<g class="a" transform="translate(1,2)"><g transform="translate(30,0)"><b/></g></g><c/>`
+  expect elements(svg).map(each => "{each.name} {each.layer} {each.origin.0},{each.origin.1}")
+    == ["g a 1,2", "g a 31,2", "b a 31,2", "c  0,0"]
+}
