@@ -2,6 +2,12 @@
 set -e
 # Runs the built program, $PROGRAM, in an empty folder.
 
+# The corner and the digit of each number in a picture.
+numbers() { grep -B1 '^<circle' "$1" | grep -oE 'translate\([0-9,]*\)|>[0-4]<'; }
+
+# A checksum of a key's numbers and lines, which leaves out its colors and its frame.
+checksum() { { numbers "$1"; grep 'class="lead"' "$1" | grep -oE ' d="[^"]*"'; } | cksum; }
+
 "$PROGRAM" --seed 7 > printed.svg
 "$PROGRAM" --seed 7 --out saved.svg
 cmp printed.svg saved.svg
@@ -12,9 +18,21 @@ grep -q 'medium · gothic 10 × 15 · seed 7' saved.svg
 # A poster's puzzle and its key, from separate runs, have the same numbers at the same corners.
 for show in puzzle key; do
   "$PROGRAM" --shape rose --columns 40 --rows 40 --level hard --seed 1 --show $show --out $show.svg
-  sed -n '/class="numbers"/,$p' $show.svg | grep -oE 'translate\([0-9,]*\)|>[0-4]<' > $show.numbers
+  numbers $show.svg > $show.numbers
 done
 cmp puzzle.numbers key.numbers
 [ "$(grep -c '>' puzzle.numbers)" -gt 300 ]
 [ "$(grep -c 'class="lead"' puzzle.svg)" = 0 ]
 [ "$(grep -c 'class="lead"' key.svg)" = 1 ]
+
+# If one of these checksums changes, a seed that's already printed no longer gives its key.
+[ "$(checksum key.svg)" = '283982295 36483' ]
+
+# A window that fills a magazine's page.
+check_page() {
+  "$PROGRAM" --columns 18 --rows 26 --level "$1" --seed 7 --show key --out page.svg
+  [ "$(checksum page.svg)" = "$2" ]
+}
+check_page easy '1016867300 11612'
+check_page medium '2445589081 11274'
+check_page hard '2288406558 10974'
