@@ -116,6 +116,29 @@ pub fn Panel.picture(self) -> Picture {
   Picture { rows }
 }
 
+// One path of glass. Its triangles' corners are places in a Picture.
+pub data Piece { triangles: List<List<(Int, Int)>>, colors: List<Text> }
+
+pub fn Panel.glass(self) -> List<Piece> {
+  @find("glass", "path").map(path => {
+    triangles = path.subpaths().map(triangle => {
+      corners = triangle.strip_suffix("z") else panic("a triangle isn't closed")
+      corners.split('L').map(corner => @place(path, corner))
+    })
+
+    Piece { triangles, colors: @colors(path.attributes["fill"]) }
+  })
+}
+
+// The colors of the first gradient that a fill such as "url(#ruby)" names.
+fn Panel.colors(self, fill: Str) -> List<Text> {
+  id = fill.strip_prefix("url(#")?.strip_suffix(")") else panic("the fill isn't a gradient")
+  at = @elements.find_where(each => each.attributes.get("id") == id) else panic("no such gradient")
+  expect @elements[at].name == "radialGradient"
+  stops = @elements[at + 1..].split_where(element => element.name != "stop")[0]
+  stops.map(stop => copy stop.attributes["stop-color"])
+}
+
 test "an element is moved by each group that it's in" {
   svg = `<g class="a" transform="translate(1,2)"><g transform="translate(30,0)"><b/></g></g><c/>`
   expect elements(svg).map(each => "{each.name} {each.layer} {each.origin.0},{each.origin.1}")

@@ -1,6 +1,7 @@
 // These tests read the SVG back, so they check what's really printed.
+import codec
 import random
-import ./model
+import ./model { Picture }
 import ./outline { Shape }
 import ./printed { Element, Panel }
 import ./solver { Level }
@@ -38,6 +39,82 @@ test "the key has two triangles of glass for each pane, in tints that it defines
   expect all_between(page, "class=\"glass\"", "</g>").join("").count("z") == 2 * window.panes().size
   expect Set.of(all_between(page, "url(#", ")"))
     == Set.of(all_between(page, "<radialGradient id=\"", "\""))
+}
+
+// The two triangles that each of a picture's lines cuts its pane into, with their corners sorted.
+fn halves_of(key: Picture) -> List<List<(Int, Int)>> {
+  key.places_of(`\/`).flat_map(((x, y)) => {
+    lean = if key.rows[y][x] == '/' { 1 } else { -1 }
+    top = (x + lean, y - 1)
+    bottom = (x - lean, y + 1)
+    [(x - lean, y - 1), (x + lean, y + 1)].map(third => [top, bottom, third].sorted())
+  })
+}
+
+fn check_glass(page: Panel) {
+  pieces = page.glass()
+
+  // There's glass just once on each side of every line, and nowhere else.
+  triangles = pieces.flat_map(piece => piece.triangles.map(corners => corners.sorted()))
+  expect triangles.sorted() == halves_of(page.picture()).sorted()
+
+  // Triangles all go round the same way, so two that share an edge run along it in opposite ways.
+  var piece_along = Map<((Int, Int), (Int, Int)), Int>()
+  for at, piece in pieces {
+    for corners in piece.triangles {
+      for i in 0..3 { piece_along[(corners[i], corners[(i + 1) % 3])] = at }
+    }
+  }
+
+  expect piece_along.size == 3 * triangles.size
+  var rim_sides = List.filled(pieces.size, 0)
+  for (from, to), here in piece_along {
+    there = piece_along.get((to, from)) else {
+      rim_sides[here] += 1
+      continue
+    }
+
+    if here == there { continue }
+
+    // Two pieces only meet at a line, and then they have no color in common.
+    expect from.0 != to.0 and from.1 != to.1
+    expect not pieces[here].colors.any(color => pieces[there].colors.has(color))
+  }
+
+  // A strip has two ends on the rim, so a piece with more would be several strips.
+  expect rim_sides.all(count => count == 2)
+}
+
+type Modest = Int where 1 <= it <= 8
+
+test "the printed glass fits the lines, in whole strips that differ from their neighbors" (
+  shape: Shape,
+  columns: Modest,
+  rows: Modest,
+  seed: u32,
+) {
+  check_glass(Panel(draw(made(Window(shape, columns, rows), :easy, seed), seed, :key)))
+}
+
+test "the printed glass is right in a window of the default size" {
+  check_glass(Panel(draw(made(Window(each(Shape.all), 10, 15), :hard, 1), 1, :key)))
+}
+
+// The most that two colors such as "#5b93f5" differ by in red, in green or in blue.
+fn contrast(one: Str, other: Str) -> Int {
+  [some(a), some(b)] = [one, other].map(color => codec.from_hex(color[1..])) else panic("not hex")
+  max(max((Int(a[0]) - b[0]).abs(), (Int(a[1]) - b[1]).abs()), (Int(a[2]) - b[2]).abs())
+}
+
+test "the six tints can be told apart, both where they're pale and where they're deep" {
+  page = Panel(draw(made(Window(:rose, 9, 9), :easy, 1), 1, :key))
+  tints = Set.of(page.glass().map(piece => piece.colors)).keys()
+  expect tints.size == 6
+  for at, tint in tints {
+    for other in tints[..at] {
+      expect contrast(tint[0], other[0]) >= 64 and contrast(tint[1], other[1]) >= 64
+    }
+  }
 }
 
 // What's painted on a sheet, as it would lie if it were moved to the right.
