@@ -105,6 +105,18 @@ test "the options in a puzzle's caption print the key that answers it" with scen
   })
 }
 
+test "the command prints the sheet that's asked for, and nothing else" with scenarios {
+  show = each(Show.all)
+  var rng = random.new(7)
+  expected = sheet.draw(maker.make(Window(:gothic, 4, 4), :medium, edit rng), 7, show)
+  with_tool(() => {
+    expect run_command("{small} --seed 7 --show {show.name}") == CommandResult { stdout: expected }
+    expect run_command("{small} --seed 7 --show {show.name} --out old.svg") == CommandResult {}
+    expect read_file("old.svg") == expected
+    expect (run_command("{small} --seed 7").stdout == expected) == (show is :both)
+  })
+}
+
 test "--out saves what would have been printed" with scenarios {
   with_tool(() => {
     expect run_command("{small} --seed 7 --out old.svg") == CommandResult {}

@@ -33,6 +33,41 @@ test "the bare puzzle has no glass and no lead" {
   expect not page.contains(each("glass", "lead", "url("))
 }
 
+// The text of a bare sheet, around its numbers. `disc` is what lies between one's place and digit.
+data Blank { before: Text, disc: Text, after: Text }
+
+const disc_start = `<g transform="translate(`
+const disc_end = "</text>\n</g>"
+
+fn Blank.new(page: Str) -> Blank {
+  layer = page.find_bytes(`class="numbers"`) else panic("there are no numbers")
+  (heading, some(rest)) = page[layer..].cut_text(disc_start) else panic("there's no disc")
+  (discs, some(after)) = rest.cut_text("{disc_end}</g>") else panic("the discs don't end")
+  first = all_between(discs, ")", "</text>")[0]
+  Blank { before: page[..layer] + heading, disc: first[..first.size - 1], after }
+}
+
+fn Blank.with_numbers_of(self, picture: Picture) -> Text {
+  discs = picture.places_of("01234").map(((x, y)) => {
+    "{disc_start}{15 * x},{15 * y}){@disc}{Char(picture.rows[y][x])}{disc_end}"
+  })
+
+  "{@before}{discs.join("")}</g>{@after}"
+}
+
+// So nothing else in the file can depend on the answer: no mark, no color and no order of parts.
+test "a bare sheet is any other puzzle's, byte for byte, but for its numbers and its seed" (
+  shape: Shape,
+  level: Level,
+  seed: u32,
+) {
+  window = Window(shape, 6, 7)
+  other = draw(made(window, level, Int(seed) + 1), u64(seed) + 1, :puzzle)
+  blank = Blank(other.replace("seed {Int(seed) + 1}<", "seed {seed}<"))
+  design = made(window, level, seed)
+  expect draw(design, seed, :puzzle) == blank.with_numbers_of(model.picture_of(design.puzzle, []))
+}
+
 test "the key has two triangles of glass for each pane, in tints that it defines" {
   window = Window(:rose, 9, 9)
   page = draw(made(window, :easy, 1), 1, :key)
