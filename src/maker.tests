@@ -8,7 +8,7 @@ fn made(window: Window, level: Level, seed: Int) -> Design {
 
 type Small = Int where 4 <= it <= 6
 
-test "a search finds the key and no other answer, and counting only finishes an easy puzzle" (
+test "a search finds the key and no other answer, and the model agrees with the level" (
   shape: Shape,
   columns: Small,
   rows: Small,
@@ -20,6 +20,17 @@ test "a search finds the key and no other answer, and counting only finishes an 
   key = picture_of(design.puzzle, design.key)
   expect bare.answers() == [key]
   expect (bare.after_counting() == key) == (level is :easy)
+  expect (bare.after_avoiding_loops() == key) == (level is not :hard)
+}
+
+test "the model agrees with the level of a puzzle of the default size" {
+  level = each(Level.all)
+  design = made(Window(each(Shape.all), 10, 15), level, each(1..=2))
+  bare = picture_of(design.puzzle, [])
+  key = picture_of(design.puzzle, design.key)
+  expect not key.breaks_a_rule() and key.places_of("?").is_empty()
+  expect (bare.after_counting() == key) == (level is :easy)
+  expect (bare.after_avoiding_loops() == key) == (level is not :hard)
 }
 
 test "every number that's left is needed" {

@@ -108,6 +108,30 @@ pub fn Picture.after_counting(self) -> Picture {
   }
 }
 
+// Draws every line that counting and avoiding loops can find. The picture has to have an answer.
+pub fn Picture.after_avoiding_loops(self) -> Picture {
+  var now = @after_counting()
+  loop {
+    before = copy now
+    for (x, y) in before.places_of("?") {
+      if now.with_mark(x, y, '/').has_loop() {
+        now.rows[y][x] = '\\'
+      } else if now.with_mark(x, y, '\\').has_loop() {
+        now.rows[y][x] = '/'
+      }
+    }
+
+    if now == before { return now }
+    now = now.after_counting()
+  }
+}
+
+fn Picture.with_mark(self, x: Int, y: Int, mark: u8) -> Picture {
+  var marked = copy self
+  marked.rows[y][x] = mark
+  marked
+}
+
 // Finds every answer, by trying both diagonals wherever counting is stuck.
 pub fn Picture.answers(self) -> List<Picture> {
   var guess = @after_counting()

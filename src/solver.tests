@@ -85,6 +85,17 @@ test "the easy solver finds just what counting does" (
   expect picture_of(puzzle, deduce(puzzle, :easy)) == picture_of(puzzle, []).after_counting()
 }
 
+test "the medium solver finds just what counting and avoiding loops do" (
+  shape: Shape,
+  columns: Small,
+  rows: Small,
+  seed: u32,
+) {
+  puzzle = loose_puzzle(Window(shape, 2 * columns, 2 * rows), seed)
+  expect picture_of(puzzle, deduce(puzzle, :medium))
+    == picture_of(puzzle, []).after_avoiding_loops()
+}
+
 test "each line that's found is in every answer" (
   shape: Shape,
   columns: Small,
