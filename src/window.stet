@@ -39,15 +39,25 @@ pub type Window {
   pub readonly rows: Length,
   is_glass: List<Bool>,
 }
+  claim fits_grid(@is_glass, @columns, @rows)
+
+// There's an item for each corner, and no pane starts from the right side or the bottom.
+spec fn fits_grid(is_glass: [Bool], columns: Length, rows: Length) -> Bool {
+  opaque
+  is_glass.size == (columns + 1) * (rows + 1) and every corner, is_pane in is_glass {
+    if is_pane {
+      corner % (columns + 1) < columns and corner / (columns + 1) < rows
+    }
+  }
+}
 
 // A window has a pane in each square whose middle is inside its outline.
 pub fn Window.new(shape: Shape, columns: Length, rows: Length) -> Window {
   border = Outline(shape, F64(columns), F64(rows))
   var is_glass = List<Bool>()
-  for y in 0..=rows {
-    for x in 0..=columns {
-      is_glass.push(x < columns and y < rows and border.contains(F64(x) + 0.5, F64(y) + 0.5))
-    }
+  for corner in 0..(columns + 1) * (rows + 1) {
+    (x, y) = (corner % (columns + 1), corner / (columns + 1))
+    is_glass.push(x < columns and y < rows and border.contains(F64(x) + 0.5, F64(y) + 0.5))
   }
 
   Window { shape, columns, rows, is_glass }
@@ -83,6 +93,24 @@ pub fn Window.ends(self, diagonal: Diagonal) -> (Int, Int) {
     :falling => (diagonal.pane, diagonal.pane + @stride() + 1)
     :rising => (diagonal.pane + 1, diagonal.pane + @stride())
   }
+}
+
+// So the lines and loops that other claims find by number are the ones on the grid, and none of
+// them wraps round to the other side.
+pub proof fn a_diagonal_joins_opposite_corners_of_its_pane(window: Window, diagonal: Diagonal) {
+  require window.has_pane(diagonal.pane)
+
+  (x, y) = (window.position(diagonal.pane).0, window.position(diagonal.pane).1)
+  (upper, lower) = (window.ends(diagonal).0, window.ends(diagonal).1)
+  claim 0 <= x < window.columns and 0 <= y < window.rows and lower < window.corner_count()
+  claim match diagonal.slant {
+    :falling => window.position(upper) == (x, y) and window.position(lower) == (x + 1, y + 1)
+    :rising => window.position(upper) == (x + 1, y) and window.position(lower) == (x, y + 1)
+  }
+}
+
+pub proof fn no_two_corners_have_one_position(window: Window, a: Size, b: Size) {
+  claim (window.position(a) == window.position(b)) == (a == b)
 }
 
 // A corner's spokes are the diagonals that would touch it. A quarter with no pane has none.
