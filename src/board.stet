@@ -3,7 +3,10 @@ part proofs/board
 
 import graph { UnionFind }
 import random { Rng }
-import ./puzzle { Move, Route, fills, follows_line, has_loop, is_drawn, is_loop, is_trail }
+import ./puzzle {
+  Move, Route, are_joined, ends_are_joined, fills, follows_line, has_loop, is_drawn, is_loop,
+  is_trail,
+}
 import ./window { Diagonal, Slant, Window }
 
 pub type Board {
@@ -34,6 +37,7 @@ pub fn Board.is_open(self, pane: Size) -> Bool { @window.has_pane(pane) and @lin
 pub fn Board.would_close_loop(edit self, diagonal: Diagonal) -> Bool {
   require @is_open(diagonal.pane)
   claim @window == old @window and @lines == old @lines
+  claim result == ends_are_joined(@window, @lines, diagonal)
 
   // If so, there's a loop however the rest is filled in.
   claim every finished: List<Slant?> {
@@ -45,6 +49,7 @@ pub fn Board.would_close_loop(edit self, diagonal: Diagonal) -> Bool {
   (upper, lower) = @window.ends(diagonal)
   is_connected = @connected.find(upper) == @connected.find(lower)
 
+  proof joined_corners_share_a_set(@window, @lines, @connected, upper, lower)
   prove every finished: List<Slant?> {
     if is_connected and is_part_of(@lines, finished) and is_drawn(finished, diagonal) {
       has_loop(@window, finished)

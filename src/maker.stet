@@ -2,6 +2,7 @@
 import random { Rng }
 import ./pattern
 import ./puzzle { Number, Puzzle, lines_at }
+import ./reader { can_finish }
 import ./solver { Level, solves }
 import ./window { Slant, Window }
 
@@ -24,6 +25,9 @@ pub type Design {
   claim solves(@puzzle, @level)
   claim @level is :easy or not solves(@puzzle, :easy)
   claim @level is not :hard or not solves(@puzzle, :medium)
+  // Nor can a reader finish it with those, in any order.
+  claim @level is :easy or not can_finish(@puzzle, :counting)
+  claim @level is not :hard or not can_finish(@puzzle, :counting_and_loops)
 
 pub fn make(window: Window, level: Level, edit rng: Rng) -> Design {
   claim if succeeds { result.puzzle.window == window and result.level == level }

@@ -65,6 +65,15 @@ pub spec fn is_loop(window: Window, lines: [Slant?], moves: [Move]) -> Bool {
   moves.size > 0 and is_trail(window, lines, moves, moves[0].from, moves[0].from)
 }
 
+// The lines already connect the two corners that this diagonal would.
+pub spec fn ends_are_joined(window: Window, lines: [Slant?], diagonal: Diagonal) -> Bool {
+  are_joined(window, lines, window.ends(diagonal).0, window.ends(diagonal).1)
+}
+
+pub spec fn are_joined(window: Window, lines: [Slant?], from: Int, to: Int) -> Bool {
+  any route: Route { is_trail(window, lines, route.moves, from, to) }
+}
+
 // The moves lead from one corner to another along lines that are drawn, and use no line twice.
 pub spec fn is_trail(window: Window, lines: [Slant?], moves: [Move], from: Int, to: Int) -> Bool {
   (if moves.size == 0 {

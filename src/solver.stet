@@ -1,7 +1,10 @@
 // Solves a puzzle as a reader would: a step at a time, and never by guessing.
+part proofs/solver
+
 import graph { UnionFind }
 import ./board { Board, is_part_of }
-import ./puzzle { Number, Puzzle, fills, is_drawn, lines_along, lines_at }
+import ./puzzle { Number, Puzzle, ends_are_joined, fills, is_drawn, lines_along, lines_at }
+import ./reader { Skill, can_finish, is_stuck, open_along, open_panes_at }
 import ./window { Diagonal, Quarter, Slant, Window }
 
 // Each level allows the steps of the one before it, and one more kind. All of them allow counting.
@@ -11,6 +14,10 @@ pub table Level | avoids_loops: Bool | pairs_panes: Bool {
   hard          | true               | true
 }
 
+spec fn Level.skill(self) -> Skill {
+  if self is :easy { :counting } else { :counting_and_loops }
+}
+
 // Returns the lines that this level's steps can find. It may panic if the puzzle has no answer.
 pub fn deduce(puzzle: Puzzle, level: Level) -> List<Slant?> {
   // No step is a guess: each line that's found is in every answer.
@@ -18,11 +25,19 @@ pub fn deduce(puzzle: Puzzle, level: Level) -> List<Slant?> {
     if puzzle.has_answer(answer) { is_part_of(result, answer) }
   }
 
-  var solver = Solver { puzzle, board: Board(puzzle.window), alike: UnionFind() }
+  // It only stops when a reader would have no step left.
+  claim level is :hard or is_stuck(puzzle, level.skill(), result)
+
+  var solver = Solver { puzzle, level, board: Board(puzzle.window), alike: UnionFind() }
   var unsettled = List.filled_by(puzzle.window.corner_count(), corner => Size(corner))
   loop {
+    invariant solver.puzzle == puzzle and solver.level == level
+    invariant every corner: Size {
+      open_panes_at(puzzle.window, solver.board.lines, corner) == 0 or unsettled.has(corner)
+    }
+
     steps_before = solver.step_count
-    solver.sweep(unsettled, level)
+    solver.sweep(unsettled)
     if solver.step_count == steps_before { return solver.board.lines }
 
     // Sweeping back and forth follows a chain of steps quickly, whichever way it runs.
@@ -33,19 +48,43 @@ pub fn deduce(puzzle: Puzzle, level: Level) -> List<Slant?> {
 
 pub fn solves(puzzle: Puzzle, level: Level) -> Bool {
   claim if result { puzzle.has_at_most_one_answer() }
+  claim every answer: List<Slant?> {
+    if puzzle.has_answer(answer) and level is not :hard and can_finish(puzzle, level.skill()) {
+      result
+    }
+  }
 
   lines = deduce(puzzle, level)
+  prove every answer: List<Slant?> {
+    if puzzle.has_answer(answer) and level is not :hard and can_finish(puzzle, level.skill()) {
+      fills(puzzle.window, lines)
+    }
+  } by {
+    reader.if_one_reader_is_stuck_none_can_finish(puzzle, level.skill(), answer, lines)
+  }
+
   every pane, line in lines { line is not none or not puzzle.window.has_pane(pane) }
 }
 
 // Panes that are in one set of `alike` must have the same slant, whichever that turns out to be.
-type Solver { puzzle: Puzzle, board: Board, alike: UnionFind, step_count: Int = 0 }
+type Solver { puzzle: Puzzle, level: Level, board: Board, alike: UnionFind, step_count: Int = 0 }
   claim @board.window == @puzzle.window
   claim every answer: List<Slant?> {
     if @puzzle.has_answer(answer) {
       is_part_of(@board.lines, answer) and slant_alike(@alike, answer)
     }
   }
+  claim @level is :hard or every pane: Int { @alike.smallest_in_set(pane) == pane }
+  claim every method { @follows(old self) }
+
+// A solver only adds lines, and counts a step whenever it does.
+spec fn Solver.follows(self, earlier: Solver) -> Bool {
+  @puzzle == earlier.puzzle
+    and @level == earlier.level
+    and is_part_of(earlier.board.lines, @board.lines)
+    and @step_count >= earlier.step_count
+    and (@step_count > earlier.step_count or @board.lines == earlier.board.lines)
+}
 
 spec fn slant_alike(sets: UnionFind, lines: [Slant?]) -> Bool {
   every a in 0..lines.size {
@@ -62,13 +101,20 @@ fn Solver.has_open_pane_at(self, corner: Size) -> Bool {
 }
 
 // Tries each kind of step once at each of these corners, and in the pane that has its number.
-fn Solver.sweep(edit self, places: [Size], level: Level) {
-  claim @puzzle == old @puzzle
+fn Solver.sweep(edit self, places: [Size]) {
+  claim if @level is not :hard and @step_count == old @step_count {
+    every place in places { has_no_step_at(@puzzle, @level, @board.lines, place) }
+  }
 
-  for place in places {
+  for at, place in places {
+    invariant @follows(old self)
+    invariant if @level is not :hard and @step_count == old @step_count {
+      every i in 0..at { has_no_step_at(@puzzle, @level, @board.lines, places[i]) }
+    }
+
     @count_at(place)
-    if level.avoids_loops { @avoid_loop(place) }
-    if level.pairs_panes {
+    if @level.avoids_loops { @avoid_loop(place) }
+    if @level.pairs_panes {
       for quarter in Quarter.all { @pair_up(place, quarter) }
     }
   }
@@ -78,8 +124,6 @@ fn Solver.draw(edit self, diagonal: Diagonal) {
   proved require every answer: List<Slant?> {
     if @puzzle.has_answer(answer) { is_drawn(answer, diagonal) }
   }
-
-  claim @puzzle == old @puzzle
 
   @board.draw(diagonal)
   @step_count += 1
@@ -107,7 +151,9 @@ fn Solver.tally(self, spoke: Diagonal?) -> Tally {
 // A line turns away from a number that has enough without it, and touches one that would fall
 // short.
 fn Solver.count_at(edit self, corner: Size) {
-  claim @puzzle == old @puzzle
+  claim if @level is not :hard and @step_count == old @step_count {
+    counting_is_no_help(@puzzle, @board.lines, corner)
+  }
 
   number = @puzzle.numbers[corner] else return
   for quarter in Quarter.all {
@@ -124,7 +170,6 @@ fn Solver.count_at(edit self, corner: Size) {
 
 // Tallies the three spokes of a corner that aren't in this quarter.
 fn Solver.tally_except(edit self, corner: Size, quarter: Quarter) -> Tally {
-  claim @puzzle == old @puzzle
   claim every answer: List<Slant?> {
     if @puzzle.has_answer(answer) {
       result.allows(
@@ -133,6 +178,8 @@ fn Solver.tally_except(edit self, corner: Size, quarter: Quarter) -> Tally {
       )
     }
   }
+
+  claim @level is :hard or result.is_plain_count(@puzzle.window, @board.lines, corner, quarter)
 
   // The middle one of the three may slant like either of the others.
   (first, middle, last) = (quarter.clockwise(), quarter.opposite(), quarter.opposite().clockwise())
@@ -144,7 +191,6 @@ fn Solver.tally_except(edit self, corner: Size, quarter: Quarter) -> Tally {
 // Tallies a corner's spokes in this quarter and the next. Their panes share a side, so if they
 // slant alike, exactly one of them touches the corner.
 fn Solver.tally_pair(edit self, corner: Size, quarter: Quarter) -> Tally {
-  claim @puzzle == old @puzzle
   claim every answer: List<Slant?> {
     if @puzzle.has_answer(answer) {
       result.allows(pair_lines(@puzzle.window, answer, corner, quarter))
@@ -167,7 +213,7 @@ spec fn pair_lines(window: Window, lines: [Slant?], corner: Size, quarter: Quart
 
 // If one of a pane's diagonals would close a loop, it has the other.
 fn Solver.avoid_loop(edit self, pane: Size) {
-  claim @puzzle == old @puzzle
+  claim if @step_count == old @step_count { loops_are_no_help(@puzzle.window, @board.lines, pane) }
 
   for slant in Slant.all {
     diagonal = Diagonal { pane, slant }
@@ -178,7 +224,7 @@ fn Solver.avoid_loop(edit self, pane: Size) {
 // Notes whether the panes in this quarter and the next must slant alike. If they must, the first
 // copies the second's line. The same pair is met the other way round at the far end of their side.
 fn Solver.pair_up(edit self, corner: Size, quarter: Quarter) {
-  claim @puzzle == old @puzzle
+  proved require @level is :hard
 
   a = @puzzle.window.spoke(corner, quarter)?.pane else return
   b = @puzzle.window.spoke(corner, quarter.clockwise())?.pane else return
@@ -198,7 +244,6 @@ fn Solver.pair_up(edit self, corner: Size, quarter: Quarter) {
 // Whether the numbers let the panes in this quarter and the next both touch the corner. Neither
 // would then touch the far end of the side that they share.
 fn Solver.may_make_v(edit self, corner: Size, quarter: Quarter) -> Bool {
-  claim @puzzle == old @puzzle
   claim every answer: List<Slant?> {
     if @puzzle.has_answer(answer) and pair_lines(@puzzle.window, answer, corner, quarter) == 2 {
       result

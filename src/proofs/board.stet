@@ -5,10 +5,6 @@ spec fn in_one_set(sets: UnionFind, a: Int, b: Int) -> Bool {
   sets.smallest_in_set(a) == sets.smallest_in_set(b)
 }
 
-spec fn are_joined(window: Window, lines: [Slant?], from: Int, to: Int) -> Bool {
-  any route: Route { is_trail(window, lines, route.moves, from, to) }
-}
-
 spec fn lines_stay_in_sets(window: Window, lines: [Slant?], sets: UnionFind) -> Bool {
   every move: Move {
     if follows_line(window, lines, move) { in_one_set(sets, move.from, move.to) }
@@ -57,6 +53,11 @@ proof fn trail_remains(
   claim is_trail(window, more, moves, from, to)
 }
 
+pub proof fn joined_in_whole(window: Window, lines: [Slant?], more: [Slant?], from: Int, to: Int) {
+  require are_joined(window, lines, from, to), is_part_of(lines, more)
+  claim are_joined(window, more, from, to)
+}
+
 proof fn trails_add_up(
   window: Window,
   lines: [Slant?],
@@ -88,7 +89,7 @@ proof fn trail_extends(
   claim is_trail(window, more, moves + [last], from, last.to)
 }
 
-proof fn closes_loop(window: Window, lines: [Slant?], finished: [Slant?], diagonal: Diagonal) {
+pub proof fn closes_loop(window: Window, lines: [Slant?], finished: [Slant?], diagonal: Diagonal) {
   require is_part_of(lines, finished), diagonal.pane < lines.size
   require lines[diagonal.pane] is none, finished[diagonal.pane] == diagonal.slant
   require are_joined(window, lines, window.ends(diagonal).0, window.ends(diagonal).1)
@@ -116,6 +117,25 @@ proof fn stretch_stays_in_set(sets: UnionFind, moves: [Move], first: Int, last: 
   decreases last - first
 
   if first < last { stretch_stays_in_set(sets, moves, first, last - 1) }
+}
+
+proof fn joined_corners_share_a_set(
+  window: Window,
+  lines: [Slant?],
+  sets: UnionFind,
+  from: Int,
+  to: Int,
+) {
+  require lines_stay_in_sets(window, lines, sets)
+  claim if are_joined(window, lines, from, to) { in_one_set(sets, from, to) }
+
+  prove every route: Route {
+    if is_trail(window, lines, route.moves, from, to) { in_one_set(sets, from, to) }
+  } by {
+    if route.moves.size > 0 {
+      stretch_stays_in_set(sets, route.moves, 0, route.moves.size - 1)
+    }
+  }
 }
 
 // `more` is `lines` with one more line, which leads from one set to another.

@@ -1,0 +1,135 @@
+// What a reader can do by counting and by avoiding loops. Only claims use this module. It shares no
+// code with the solver, and lets a reader take steps in any order.
+import ./board { is_part_of }
+import ./puzzle { Puzzle, ends_are_joined, fills, lines_at }
+import ./window { Diagonal, Quarter, Slant, Window }
+
+pub type Skill = counting | counting_and_loops
+
+// Why a line has to be drawn. The first two name a corner, and where the line's pane is from it.
+pub type Reason = has_enough(Size, Quarter) | needs_all(Size, Quarter) | other_would_loop
+
+pub data Step { line: Diagonal, reason: Reason }
+
+pub spec data Work { steps: List<Step> }
+
+// Some series of steps draws a line in every pane.
+pub spec fn can_finish(puzzle: Puzzle, skill: Skill) -> Bool {
+  any work: Work { fills(puzzle.window, after_steps(puzzle, skill, work.steps)) }
+}
+
+// The drawing starts blank, and a step whose reason doesn't hold draws nothing.
+pub spec fn after_steps(puzzle: Puzzle, skill: Skill, steps: [Step]) -> [Slant?] {
+  claim result.size == puzzle.window.corner_count()
+
+  last = steps.last() else return blank(puzzle.window)
+  lines = after_steps(puzzle, skill, steps[..steps.size - 1])
+  if may_take(puzzle, skill, lines, last) {
+    lines.with_item_at(last.line.pane, last.line.slant)
+  } else {
+    lines
+  }
+}
+
+spec fn blank(window: Window) -> [Slant?] {
+  claim result.size == window.corner_count() and every line in result { line is none }
+
+  no_line: Slant? = none
+  range_list(0, window.corner_count()).map(_ => no_line)
+}
+
+pub spec fn may_take(puzzle: Puzzle, skill: Skill, lines: [Slant?], step: Step) -> Bool {
+  window = puzzle.window
+  is_open(window, lines, step.line.pane) and match step.reason {
+    // A number that has all its lines turns the others away.
+    :has_enough(corner, quarter) => window.spoke(corner, quarter) == step.line.flipped()
+      and puzzle.numbers.get(corner) is some(some(number))
+      and number == lines_at(window, lines, corner)
+    // One that needs all its open panes takes them.
+    :needs_all(corner, quarter) => window.spoke(corner, quarter) == step.line
+      and puzzle.numbers.get(corner) is some(some(number))
+      and number == lines_at(window, lines, corner) + open_panes_at(window, lines, corner)
+    // If two corners are already connected, a pane between them takes its other diagonal.
+    :other_would_loop =>
+      skill is :counting_and_loops and ends_are_joined(window, lines, step.line.flipped())
+  }
+}
+
+pub spec fn is_open(window: Window, lines: [Slant?], pane: Size) -> Bool {
+  window.has_pane(pane) and pane < lines.size and lines[pane] is none
+}
+
+pub spec fn open_panes_at(window: Window, lines: [Slant?], corner: Size) -> Int {
+  open_along(window, lines, window.spoke(corner, :upper_left))
+    + open_along(window, lines, window.spoke(corner, :upper_right))
+    + open_along(window, lines, window.spoke(corner, :lower_right))
+    + open_along(window, lines, window.spoke(corner, :lower_left))
+}
+
+pub spec fn open_along(window: Window, lines: [Slant?], spoke: Diagonal?) -> Int {
+  if spoke is some(diagonal) and is_open(window, lines, diagonal.pane) { 1 } else { 0 }
+}
+
+pub spec fn is_stuck(puzzle: Puzzle, skill: Skill, lines: [Slant?]) -> Bool {
+  every step: Step { not may_take(puzzle, skill, lines, step) }
+}
+
+pub proof fn if_one_reader_is_stuck_none_can_finish(
+  puzzle: Puzzle,
+  skill: Skill,
+  answer: [Slant?],
+  stuck: [Slant?],
+) {
+  require puzzle.has_answer(answer), is_part_of(stuck, answer), is_stuck(puzzle, skill, stuck)
+  claim fills(puzzle.window, stuck) or not can_finish(puzzle, skill)
+
+  prove every work: Work { is_part_of(after_steps(puzzle, skill, work.steps), stuck) } by {
+    no_reader_gets_further(puzzle, skill, answer, stuck, work.steps)
+  }
+}
+
+// The order of steps doesn't matter: if one reader is stuck, no other finds a line that they lack.
+proof fn no_reader_gets_further(
+  puzzle: Puzzle,
+  skill: Skill,
+  answer: [Slant?],
+  stuck: [Slant?],
+  steps: [Step],
+) {
+  require puzzle.has_answer(answer), is_part_of(stuck, answer), is_stuck(puzzle, skill, stuck)
+  claim is_part_of(after_steps(puzzle, skill, steps), stuck)
+
+  if steps.last() is some(last) {
+    earlier = steps[..steps.size - 1]
+    no_reader_gets_further(puzzle, skill, answer, stuck, earlier)
+    if may_take(puzzle, skill, after_steps(puzzle, skill, earlier), last) {
+      step_was_taken(puzzle, skill, answer, stuck, after_steps(puzzle, skill, earlier), last)
+    }
+  }
+}
+
+// A step's reason still holds when more of the answer is drawn.
+proof fn step_was_taken(
+  puzzle: Puzzle,
+  skill: Skill,
+  answer: [Slant?],
+  stuck: [Slant?],
+  lines: [Slant?],
+  step: Step,
+) {
+  require puzzle.has_answer(answer), is_part_of(stuck, answer), is_part_of(lines, stuck)
+  require may_take(puzzle, skill, lines, step), not may_take(puzzle, skill, stuck, step)
+  claim stuck[step.line.pane] == step.line.slant
+
+  if step.reason is :other_would_loop {
+    other = step.line.flipped()
+    board.joined_in_whole(
+      puzzle.window,
+      lines,
+      stuck,
+      puzzle.window.ends(other).0,
+      puzzle.window.ends(other).1,
+    )
+    if answer[other.pane] == other.slant { board.closes_loop(puzzle.window, lines, answer, other) }
+  }
+}
