@@ -25,9 +25,9 @@ pub type Design {
   claim solves(@puzzle, @level)
   claim @level is :easy or not solves(@puzzle, :easy)
   claim @level is not :hard or not solves(@puzzle, :medium)
-  // Nor can a reader finish it with those, in any order.
-  claim @level is :easy or not can_finish(@puzzle, :counting)
-  claim @level is not :hard or not can_finish(@puzzle, :counting_and_loops)
+  // A reader, who may take steps in any order, would give it the same level.
+  claim can_finish(@puzzle, :counting) == (@level is :easy)
+  claim @level is :easy or can_finish(@puzzle, :counting_and_loops) == (@level is :medium)
 
 pub fn make(window: Window, level: Level, edit rng: Rng) -> Design {
   claim if succeeds { result.puzzle.window == window and result.level == level }

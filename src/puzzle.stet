@@ -67,6 +67,7 @@ pub spec fn is_loop(window: Window, lines: [Slant?], moves: [Move]) -> Bool {
 
 // The lines already connect the two corners that this diagonal would.
 pub spec fn ends_are_joined(window: Window, lines: [Slant?], diagonal: Diagonal) -> Bool {
+  opaque
   are_joined(window, lines, window.ends(diagonal).0, window.ends(diagonal).1)
 }
 

@@ -1,5 +1,7 @@
-// What a reader can do by counting and by avoiding loops. Only claims use this module. It shares no
-// code with the solver, and lets a reader take steps in any order.
+// What a reader can do by counting and by avoiding loops, with steps in any order. The claims about
+// levels are stated in these terms. None of this runs, and it uses nothing of the solver's.
+part proofs/reader
+
 import ./board { is_part_of }
 import ./puzzle { Puzzle, ends_are_joined, fills, lines_at }
 import ./window { Diagonal, Quarter, Slant, Window }
@@ -7,7 +9,11 @@ import ./window { Diagonal, Quarter, Slant, Window }
 pub type Skill = counting | counting_and_loops
 
 // Why a line has to be drawn. The first two name a corner, and where the line's pane is from it.
-pub type Reason = has_enough(Size, Quarter) | needs_all(Size, Quarter) | other_would_loop
+pub type Reason =
+  | has_enough(Size, Quarter)
+  | needs_all(Size, Quarter)
+  | other_would_loop
+  | slants_alike
 
 pub data Step { line: Diagonal, reason: Reason }
 
@@ -52,6 +58,8 @@ pub spec fn may_take(puzzle: Puzzle, skill: Skill, lines: [Slant?], step: Step) 
     // If two corners are already connected, a pane between them takes its other diagonal.
     :other_would_loop =>
       skill is :counting_and_loops and ends_are_joined(window, lines, step.line.flipped())
+    // This is the hard level's step, which neither skill includes.
+    :slants_alike => false
   }
 }
 
@@ -70,66 +78,12 @@ pub spec fn open_along(window: Window, lines: [Slant?], spoke: Diagonal?) -> Int
   if spoke is some(diagonal) and is_open(window, lines, diagonal.pane) { 1 } else { 0 }
 }
 
+// Some series of steps draws just these lines.
+pub spec fn can_draw(puzzle: Puzzle, skill: Skill, lines: [Slant?]) -> Bool {
+  opaque
+  any work: Work { after_steps(puzzle, skill, work.steps) == lines }
+}
+
 pub spec fn is_stuck(puzzle: Puzzle, skill: Skill, lines: [Slant?]) -> Bool {
   every step: Step { not may_take(puzzle, skill, lines, step) }
-}
-
-pub proof fn if_one_reader_is_stuck_none_can_finish(
-  puzzle: Puzzle,
-  skill: Skill,
-  answer: [Slant?],
-  stuck: [Slant?],
-) {
-  require puzzle.has_answer(answer), is_part_of(stuck, answer), is_stuck(puzzle, skill, stuck)
-  claim fills(puzzle.window, stuck) or not can_finish(puzzle, skill)
-
-  prove every work: Work { is_part_of(after_steps(puzzle, skill, work.steps), stuck) } by {
-    no_reader_gets_further(puzzle, skill, answer, stuck, work.steps)
-  }
-}
-
-// The order of steps doesn't matter: if one reader is stuck, no other finds a line that they lack.
-proof fn no_reader_gets_further(
-  puzzle: Puzzle,
-  skill: Skill,
-  answer: [Slant?],
-  stuck: [Slant?],
-  steps: [Step],
-) {
-  require puzzle.has_answer(answer), is_part_of(stuck, answer), is_stuck(puzzle, skill, stuck)
-  claim is_part_of(after_steps(puzzle, skill, steps), stuck)
-
-  if steps.last() is some(last) {
-    earlier = steps[..steps.size - 1]
-    no_reader_gets_further(puzzle, skill, answer, stuck, earlier)
-    if may_take(puzzle, skill, after_steps(puzzle, skill, earlier), last) {
-      step_was_taken(puzzle, skill, answer, stuck, after_steps(puzzle, skill, earlier), last)
-    }
-  }
-}
-
-// A step's reason still holds when more of the answer is drawn.
-proof fn step_was_taken(
-  puzzle: Puzzle,
-  skill: Skill,
-  answer: [Slant?],
-  stuck: [Slant?],
-  lines: [Slant?],
-  step: Step,
-) {
-  require puzzle.has_answer(answer), is_part_of(stuck, answer), is_part_of(lines, stuck)
-  require may_take(puzzle, skill, lines, step), not may_take(puzzle, skill, stuck, step)
-  claim stuck[step.line.pane] == step.line.slant
-
-  if step.reason is :other_would_loop {
-    other = step.line.flipped()
-    board.joined_in_whole(
-      puzzle.window,
-      lines,
-      stuck,
-      puzzle.window.ends(other).0,
-      puzzle.window.ends(other).1,
-    )
-    if answer[other.pane] == other.slant { board.closes_loop(puzzle.window, lines, answer, other) }
-  }
 }

@@ -4,7 +4,9 @@ part proofs/solver
 import graph { UnionFind }
 import ./board { Board, is_part_of }
 import ./puzzle { Number, Puzzle, ends_are_joined, fills, is_drawn, lines_along, lines_at }
-import ./reader { Skill, can_finish, is_stuck, open_along, open_panes_at }
+import ./reader {
+  Reason, Skill, Step, can_draw, can_finish, is_stuck, may_take, open_along, open_panes_at,
+}
 import ./window { Diagonal, Quarter, Slant, Window }
 
 // Each level allows the steps of the one before it, and one more kind. All of them allow counting.
@@ -25,10 +27,13 @@ pub fn deduce(puzzle: Puzzle, level: Level) -> List<Slant?> {
     if puzzle.has_answer(answer) { is_part_of(result, answer) }
   }
 
-  // It only stops when a reader would have no step left.
+  // Below the hard level, it takes only a reader's steps, and stops only when none is left.
+  claim is_within_reach(puzzle, level, result)
   claim level is :hard or is_stuck(puzzle, level.skill(), result)
 
-  var solver = Solver { puzzle, level, board: Board(puzzle.window), alike: UnionFind() }
+  blank = Board(puzzle.window)
+  proof reader.a_reader_starts_blank(puzzle, level.skill(), blank.lines)
+  var solver = Solver { puzzle, level, board: blank, alike: UnionFind() }
   var unsettled = List.filled_by(puzzle.window.corner_count(), corner => Size(corner))
   loop {
     invariant solver.puzzle == puzzle and solver.level == level
@@ -49,8 +54,8 @@ pub fn deduce(puzzle: Puzzle, level: Level) -> List<Slant?> {
 pub fn solves(puzzle: Puzzle, level: Level) -> Bool {
   claim if result { puzzle.has_at_most_one_answer() }
   claim every answer: List<Slant?> {
-    if puzzle.has_answer(answer) and level is not :hard and can_finish(puzzle, level.skill()) {
-      result
+    if puzzle.has_answer(answer) and level is not :hard {
+      result == can_finish(puzzle, level.skill())
     }
   }
 
@@ -75,6 +80,7 @@ type Solver { puzzle: Puzzle, level: Level, board: Board, alike: UnionFind, step
     }
   }
   claim @level is :hard or every pane: Int { @alike.smallest_in_set(pane) == pane }
+  claim is_within_reach(@puzzle, @level, @board.lines)
   claim every method { @follows(old self) }
 
 // A solver only adds lines, and counts a step whenever it does.
@@ -120,12 +126,18 @@ fn Solver.sweep(edit self, places: [Size]) {
   }
 }
 
-fn Solver.draw(edit self, diagonal: Diagonal) {
+// The reason is only for the proof.
+fn Solver.draw(edit self, line: Diagonal, reason: Reason) {
   proved require every answer: List<Slant?> {
-    if @puzzle.has_answer(answer) { is_drawn(answer, diagonal) }
+    if @puzzle.has_answer(answer) { is_drawn(answer, line) }
   }
 
-  @board.draw(diagonal)
+  proved require if @level is not :hard and is_answerable(@puzzle) {
+    may_take(@puzzle, @level.skill(), @board.lines, Step { line, reason })
+  }
+
+  proof reader.a_reader_can_go_on(@puzzle, @level.skill(), @board.lines, Step { line, reason })
+  @board.draw(line)
   @step_count += 1
 }
 
@@ -161,9 +173,9 @@ fn Solver.count_at(edit self, corner: Size) {
     if not @board.is_open(spoke.pane) { continue }
     others = @tally_except(corner, quarter)
     if others.least >= number {
-      @draw(spoke.flipped())
+      @draw(spoke.flipped(), :has_enough(corner, quarter))
     } else if others.most < number {
-      @draw(spoke)
+      @draw(spoke, :needs_all(corner, quarter))
     }
   }
 }
@@ -213,11 +225,14 @@ spec fn pair_lines(window: Window, lines: [Slant?], corner: Size, quarter: Quart
 
 // If one of a pane's diagonals would close a loop, it has the other.
 fn Solver.avoid_loop(edit self, pane: Size) {
+  proved require @level is not :easy
   claim if @step_count == old @step_count { loops_are_no_help(@puzzle.window, @board.lines, pane) }
 
   for slant in Slant.all {
     diagonal = Diagonal { pane, slant }
-    if @board.is_open(pane) and @board.would_close_loop(diagonal) { @draw(diagonal.flipped()) }
+    if @board.is_open(pane) and @board.would_close_loop(diagonal) {
+      @draw(diagonal.flipped(), :other_would_loop)
+    }
   }
 }
 
@@ -237,7 +252,7 @@ fn Solver.pair_up(edit self, corner: Size, quarter: Quarter) {
   }
 
   if @board.lines[b] is some(slant) and @alike.find(a) == @alike.find(b) {
-    @draw(Diagonal { pane: a, slant })
+    @draw(Diagonal { pane: a, slant }, :slants_alike)
   }
 }
 

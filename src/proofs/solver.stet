@@ -1,5 +1,14 @@
-// Why the easy and medium solvers find all that a reader could.
+// Why the easy and medium solvers find just what a reader could.
 part of solver
+
+spec fn is_answerable(puzzle: Puzzle) -> Bool {
+  any answer: List<Slant?> { puzzle.has_answer(answer) }
+}
+
+// This says nothing of the hard level, whose extra steps aren't defined apart from the solver.
+spec fn is_within_reach(puzzle: Puzzle, level: Level, lines: [Slant?]) -> Bool {
+  if level is not :hard and is_answerable(puzzle) { can_draw(puzzle, level.skill(), lines) }
+}
 
 spec fn has_no_step_at(puzzle: Puzzle, level: Level, lines: [Slant?], place: Size) -> Bool {
   counting_is_no_help(puzzle, lines, place)
