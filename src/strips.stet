@@ -1,5 +1,6 @@
 // Finds the strips of glass between an answer's lines, and gives each one a tint.
 import graph { UnionFind }
+import ./puzzle { is_drawn }
 import ./window { Diagonal, Slant, Window }
 
 pub type Tint = cobalt | amber | ruby | emerald | sky | violet
@@ -28,10 +29,28 @@ fn Half.across_line(self) -> Half { Half { line: @line, is_upper: not @is_upper 
 
 // The lines have to fill the window, and have no loop.
 pub fn tinted(window: Window, lines: [Slant?]) -> List<Strip> {
+  claim covers(window, lines, result.map(strip => strip.halves))
+  claim are_whole(window, result.map(strip => strip.halves))
+
+  // Two strips that share a line have different tints.
+  claim every i, one in result {
+    every j, other in result {
+      if i != j and share_line(one.halves, other.halves) { one.tint != other.tint }
+    }
+  }
+
   strips = find_strips(window, lines)
   neighbors = neighbors_of(strips)
   var tints = Map<Int, Tint>(), areas = List.filled(Tint.all.size, 0)
   for strip in tinting_order(neighbors) {
+    invariant every i in 0..strips.size {
+      every j in 0..strips.size {
+        if i != j and neighbors[i].has(j) and neighbors[j].has(i) and tints.has(i) {
+          tints.get(i) != tints.get(j)
+        }
+      }
+    }
+
     // Taking the least used tint keeps any one of them from filling the window.
     free = Tint.all.filter(tint => not neighbors[strip].any(other => tints.get(other) == tint))
     rarest = free.min_by(tint => areas[Int(tint)]) else panic("at most two neighbors have a tint")
@@ -44,8 +63,24 @@ pub fn tinted(window: Window, lines: [Slant?]) -> List<Strip> {
 
 // Halves that meet at a side of a pane are in the same strip.
 pub fn find_strips(window: Window, lines: [Slant?]) -> List<List<Half>> {
+  claim covers(window, lines, result)
+  claim are_whole(window, result)
+
   var joined = UnionFind(), halves = List<Half>()
-  for pane in window.panes() {
+  panes = window.panes()
+  for at, pane in panes {
+    invariant every half: Half {
+      halves.has(half) == (panes[..at].has(half.line.pane) and is_drawn(lines, half.line))
+    }
+
+    invariant every half in halves {
+      every next: Half {
+        if is_drawn(lines, next.line) and half.meets(window, next) {
+          joined.smallest_in_set(half.id()) == joined.smallest_in_set(next.id())
+        }
+      }
+    }
+
     line = line_in(lines, pane) else panic("every pane has a line")
     lower = Half { line, is_upper: false }
     halves.extend([lower.across_line(), lower])
@@ -69,13 +104,40 @@ fn left_half(line: Diagonal) -> Half { Half { line, is_upper: line.slant is :ris
 // For each strip, the others that are across a line from it. A strip that bends around the loose
 // end of a line is on both sides of it, but isn't its own neighbor.
 fn neighbors_of(strips: [List<Half>]) -> List<Set<Int>> {
-  var strip_of = Map<Size, Int>()
+  proved require every i, one in strips {
+    every j, other in strips {
+      i == j or every a in one {
+        every b in other { a != b }
+      }
+    }
+  }
+
+  claim result.size == strips.size
+  claim every i, one in strips {
+    every j, other in strips {
+      if i != j and share_line(one, other) { result[i].has(j) and result[j].has(i) }
+    }
+  }
+
+  var strip_of = Map<Half, Int>()
   for strip, halves in strips {
-    for half in halves { strip_of[half.id()] = strip }
+    invariant every i in 0..strip {
+      every half in strips[i] { strip_of.get(half) == i }
+    }
+
+    for at, half in halves {
+      invariant every i in 0..strip {
+        every done in strips[i] { strip_of.get(done) == i }
+      }
+
+      invariant every k in 0..at { strip_of.get(halves[k]) == strip }
+
+      strip_of[half] = strip
+    }
   }
 
   List.filled_by(strips.size, strip => {
-    across = strips[strip].map(half => strip_of[half.across_line().id()])
+    across = strips[strip].map(half => strip_of[half.across_line()])
     Set.of(across.filter(other => other != strip))
   })
 }
@@ -100,4 +162,49 @@ fn tinting_order(neighbors: [Set<Int>]) -> List<Int> {
 
   if peeled.size != neighbors.size { panic("every strip reaches the rim") }
   peeled.reversed()
+}
+
+// The strips have the two halves of every pane, and nothing else.
+spec fn covers(window: Window, lines: [Slant?], strips: [List<Half>]) -> Bool {
+  every half: Half {
+    (window.has_pane(half.line.pane) and is_drawn(lines, half.line))
+      == any strip in strips { strip.has(half) }
+  }
+}
+
+// No half is in two strips, and no strip ends at a side between two panes.
+spec fn are_whole(window: Window, strips: [List<Half>]) -> Bool {
+  every i, one in strips {
+    every j, other in strips {
+      i == j or every a in one {
+        every b in other { a != b and not a.meets(window, b) }
+      }
+    }
+  }
+}
+
+spec fn share_line(one: [Half], other: [Half]) -> Bool {
+  any a in one {
+    any b in other { a.line == b.line and a.is_upper != b.is_upper }
+  }
+}
+
+// `next` is in the pane below or to the right, and both triangles have the side between them.
+spec fn Half.meets(self, window: Window, next: Half) -> Bool {
+  corner = next.line.pane
+  (corner == @line.pane + window.stride() and share_side(window, self, next, corner, corner + 1))
+    or (corner == @line.pane + 1
+      and share_side(window, self, next, corner, corner + window.stride()))
+}
+
+spec fn share_side(window: Window, a: Half, b: Half, from: Int, to: Int) -> Bool {
+  a.touches(window, from)
+    and a.touches(window, to)
+    and b.touches(window, from)
+    and b.touches(window, to)
+}
+
+spec fn Half.touches(self, window: Window, corner: Int) -> Bool {
+  corners = @corners(window)
+  corners[0] == corner or corners[1] == corner or corners[2] == corner
 }
