@@ -5,6 +5,7 @@ import ./glass_art
 import ./grid_art
 import ./maker { Design }
 import ./puzzle { Puzzle }
+import ./solver
 import ./svg { px }
 import ./window { Window }
 
@@ -22,6 +23,10 @@ const instructions: List<Text> = [
 ]
 
 pub fn draw(design: Design, seed: u64, show: Show) -> Text {
+  // A bare sheet is drawn without the code that draws an answer, or the code that finds one.
+  claim if show is :puzzle { glass_art.glass never called and glass_art.lead never called }
+  claim solver.deduce never called
+
   window = design.puzzle.window
   label = "{design.level.name} · {window.shape.name} {window.columns} × {window.rows} · seed {seed}"
   width = panel_width(window)
