@@ -159,15 +159,67 @@ fn marks(page: Str, right: F64 = 0.0) -> List<Element> {
     .map(element => Element { ..element, origin: (element.origin.0 + right, element.origin.1) })
 }
 
-fn sheet_width(page: Str) -> F64 {
+fn sheet_size(page: Str) -> (F64, F64) {
   attributes = printed.elements(page)[0].attributes
   expect attributes["viewBox"] == "0 0 {attributes["width"]} {attributes["height"]}"
-  attributes["width"].to_float() else panic("not a width")
+  width = attributes["width"].to_float() else panic("not a width")
+  height = attributes["height"].to_float() else panic("not a height")
+  (width, height)
 }
 
 test "a sheet with both is the puzzle's sheet, with the key's to the right of it" {
   design = made(Window(:gothic, each(5, 12), 6), :medium, 1)
   (both, bare, key) = (draw(design, 1, :both), draw(design, 1, :puzzle), draw(design, 1, :key))
-  expect marks(both) == marks(bare) + marks(key, sheet_width(bare))
-  expect sheet_width(both) == sheet_width(bare) + sheet_width(key)
+  expect marks(both) == marks(bare) + marks(key, sheet_size(bare).0)
+  expect sheet_size(both).0 == sheet_size(bare).0 + sheet_size(key).0
+}
+
+fn layers(page: Str) -> List<Text> {
+  var names = marks(page).map(element => copy element.layer).filter(name => name != "")
+  names.dedup()
+  names
+}
+
+test "nothing is painted over the numbers, and no glass over the lines" {
+  design = made(Window(:arch, 5, 6), :hard, 1)
+  expect layers(draw(design, 1, :puzzle)) == ["frame", "panes", "rim", "numbers"]
+  expect layers(draw(design, 1, :key)) == ["frame", "glass", "lead", "rim", "numbers"]
+}
+
+test "each number is dark on a white disc, which is smaller in the key" {
+  (show, radius) = each((Show.puzzle, "8.4"), (Show.key, "6"))
+  page = Panel(draw(made(Window(:arch, 5, 6), :hard, 1), 1, show))
+  discs = page.find("numbers", "circle")
+  expect discs.map(disc => disc.origin) == page.find("numbers", "text").map(text => text.origin)
+  expect discs.all(disc => disc.attributes["r"] == radius and disc.attributes["fill"] == "#fff")
+  expect page.find("numbers", "g")[0].attributes["fill"] == "#26242b"
+}
+
+// The middle of each side that has a pane on just one hand.
+fn outer_sides(picture: Picture) -> List<(Int, Int)> {
+  sides =
+    picture.places_of(`?\/`).flat_map(((x, y)) => [(x - 1, y), (x + 1, y), (x, y - 1), (x, y + 1)])
+  sides.filter(side => sides.count(other => other == side) == 1)
+}
+
+test "the rim runs round the panes, and the sheet has room for it and the frame" (
+  shape: Shape,
+  columns: Modest,
+  rows: Modest,
+) {
+  design = made(Window(shape, 2 * columns, rows), :easy, 1)
+  text = draw(design, 1, each(Show.puzzle, Show.key))
+  page = Panel(text)
+  rim = page.find("rim", "path")[0]
+  middles = rim.subpaths().map(side => {
+    [from, to] = side.split('L').map(end => page.place(rim, end)) else panic("a side has two ends")
+    ((from.0 + to.0) / 2, (from.1 + to.1) / 2)
+  })
+
+  expect middles.sorted() == outer_sides(page.picture()).sorted()
+
+  // The frame takes less than two panes.
+  ((left, top), (width, height)) = (rim.origin, sheet_size(text))
+  expect 60.0 <= left <= width - F64(30 * design.puzzle.window.columns) - 60.0
+  expect 60.0 <= top <= height - F64(30 * rows) - 60.0
 }
