@@ -76,3 +76,15 @@ test "a window that's too small for its level is refused" {
   expect made(Window(:rectangle, 1, 1), :hard, 1) fails NoneFound {}
   expect made(Window(:rectangle, 6, 1), :medium, 1) fails NoneFound {}
 }
+
+test "only a window that's one pane across, or a medium one of four panes, is refused" {
+  (columns, rows, level) = (each(1..=4), each(1..=4), each(Level.all))
+  window = Window(each(Shape.all), columns, rows)
+  is_narrow = min(columns, rows) == 1
+  if (level is not :easy and is_narrow) or (level is :medium and window.panes().size == 4) {
+    expect made(window, level, 1) fails NoneFound {}
+  } else {
+    design = made(window, level, 1)
+    expect picture_of(design.puzzle, []).answers() == [picture_of(design.puzzle, design.key)]
+  }
+}
