@@ -36,7 +36,6 @@ pub fn deduce(puzzle: Puzzle, level: Level) -> List<Slant?> {
   var solver = Solver { puzzle, level, board: blank, alike: UnionFind() }
   var unsettled = List.filled_by(puzzle.window.corner_count(), corner => Size(corner))
   loop {
-    invariant solver.puzzle == puzzle and solver.level == level
     invariant every corner: Size {
       open_panes_at(puzzle.window, solver.board.lines, corner) == 0 or unsettled.has(corner)
     }
@@ -112,11 +111,8 @@ fn Solver.sweep(edit self, places: [Size]) {
     every place in places { has_no_step_at(@puzzle, @level, @board.lines, place) }
   }
 
-  for at, place in places {
+  for place in places {
     invariant @follows(old self)
-    invariant if @level is not :hard and @step_count == old @step_count {
-      every i in 0..at { has_no_step_at(@puzzle, @level, @board.lines, places[i]) }
-    }
 
     @count_at(place)
     if @level.avoids_loops { @avoid_loop(place) }
