@@ -9,7 +9,7 @@
 1. The key has one diagonal in every pane, and they never form a closed loop.
 2. Every printed number matches the lines of the key that touch it.
 3. A puzzle has exactly one answer, and a reader can reach it without guessing.
-4. A hard puzzle can't be finished by counting alone.
+4. A medium or hard puzzle can't be finished by counting alone, nor a hard one by counting and avoiding loops.
 5. The bare puzzle shows nothing of its answer.
 6. In the key, each strip has one tint, and two strips that share a line have different tints.
 7. The same options and seed make the same puzzle, so a key that's printed later still fits.

@@ -20,7 +20,7 @@ That saves a puzzle beside its key. Without `--out`, the SVG is printed. Each ca
 | `--seed` | a whole number, 0 or more | a random one |
 | `--show` | `both`, `puzzle`, `key` | `both` |
 
-A puzzle for a magazine page takes under a second. Posters take much longer: about 6 seconds for 50 × 50, and two or three minutes for 85 × 85.
+A puzzle for a magazine page takes under a second. Posters take much longer: 5 to 30 seconds for 50 × 50, depending on the machine and the seed, and minutes for 85 × 85.
 
 It exits with 1 if it finds no puzzle of that level in the window, 2 for a wrong option, and 3 if it can't write the picture.
 
@@ -34,19 +34,24 @@ Each level adds a kind of step, and its puzzles need that step at least once.
 
 ## What's proved
 
-- The key has one diagonal in every pane, and every number matches the lines of the key that touch it.
+- The key has one diagonal in every pane, and every number matches the lines of the key that touch it. Each diagonal joins opposite corners of its own pane, so these are the lines and loops of the real grid.
 - The solver never guesses: each line that it finds is in every answer. So a puzzle that it finishes has no second answer.
+- Of the puzzles that have an answer, the easy solver finishes exactly those that a reader can finish by counting, and the medium solver exactly those that a reader can finish by counting and avoiding loops. The reader may take steps in any order. src/reader.stet defines them, apart from the solver.
+- Each half of a pane is in exactly one strip, and so has one tint. Halves that meet at a pane's side are in the same strip, and two strips that share a line have different tints.
+- Drawing a bare sheet never calls the solver, or the code that draws the glass or the lines.
 
 These are checked on every run, and it's proved that no puzzle is made without passing:
 
 - No line of the key closes a loop.
 - The solver finishes the puzzle, so the key is its only answer.
-- The solver can't finish it with an easier level's steps. In particular, it can't finish a medium or a hard puzzle by counting alone.
+- The puzzle has the level that was asked for. A reader can finish an easy one by counting, and a medium one by counting and avoiding loops. No reader can finish a medium or a hard one by counting alone, or a hard one by counting and avoiding loops.
 
-These are only tested:
+The proofs stop before the SVG is written, and don't say that a run succeeds. These are only tested:
 
-- The solver finds all that counting can, and a puzzle of the chosen level is found at all.
-- The window has the right shape, and the program's numbering of its corners fits the grid.
-- The SVG shows the puzzle and key that were made, and the bare puzzle has no lines or tints. Tests read small ones back, and solve them again by a separate, exhaustive search.
-- Each strip has one tint, which differs from its neighbors'.
-- A seed always makes the same puzzle.
+- **A puzzle is found.** No run panics, as it would if both of a pane's diagonals closed a loop or a strip had no tint left, and only the smallest or narrowest windows are refused.
+- **The hard step.** It's proved never to be wrong, but only examples show that it's the step described under Levels.
+- **The window** has the right shape, and the rim runs round it.
+- **The printed puzzle and key** are the ones that were made. Tests read small ones back from the SVG, and solve them again by a separate, exhaustive search. No test renders the SVG.
+- **The printed glass.** Each triangle lies beside its line, separate strips aren't taken for one, and neighbors get colors that are well apart.
+- **The bare puzzle shows nothing else of its answer.** But for its numbers and its seed, its file is the same, byte for byte, as that of another puzzle with the same options. Anyone who has this program can print the key from that seed.
+- **A seed always makes the same puzzle.** The printed numbers and lines are pinned for every shape and level at the default size, for each level at a full page's, and for a few other sizes up to a poster's.
