@@ -30,12 +30,12 @@ Each level adds a kind of step, and its puzzles need that step at least once.
 
 - **Easy: counting.** A number that has all its lines turns the others away, and one that needs all its open panes takes them.
 - **Medium: avoiding a loop.** If two corners are already connected, a pane between them takes its other diagonal.
-- **Hard: panes that slant alike.** If the numbers don't let two neighboring panes make a V, their lines are parallel. Together they then give exactly one line to each end of the side that they share, even before either is drawn.
+- **Hard: panes that slant alike.** If the numbers don't let two neighboring panes make a V, their lines are parallel. So are those of two neighbors that a chain of such pairs links. Neighbors that slant alike give exactly one line to each end of the side that they share, even before either is drawn.
 
 ## What's proved
 
 - The key has one diagonal in every pane, and every number matches the lines of the key that touch it. Each diagonal joins opposite corners of its own pane, so these are the lines and loops of the real grid.
-- The solver never guesses: each line that it finds is in every answer. So a puzzle that it finishes has no second answer.
+- Each line that the solver finds is in every answer. So a puzzle that it finishes has no second answer.
 - Of the puzzles that have an answer, the easy solver finishes exactly those that a reader can finish by counting, and the medium solver exactly those that a reader can finish by counting and avoiding loops. The reader may take steps in any order. src/reader.stet defines them, apart from the solver.
 - Each half of a pane is in exactly one strip, and so has one tint. Halves that meet at a pane's side are in the same strip, and two strips that share a line have different tints.
 - Drawing a bare sheet never calls the solver, or the code that draws the glass or the lines.
@@ -49,7 +49,7 @@ These are checked on every run, and it's proved that no puzzle is made without p
 The proofs stop before the SVG is written, and don't say that a run succeeds. These are only tested:
 
 - **A puzzle is found.** No run panics, as it would if both of a pane's diagonals closed a loop or a strip had no tint left, and only the smallest or narrowest windows are refused.
-- **The hard step.** It's proved never to be wrong, but only examples show that it's the step described under Levels.
+- **The hard step.** It's proved never to be wrong, but not that it's the step described under Levels, so not that a reader can finish a hard puzzle without guessing. Tests compare the hard solver with a separate model of that step.
 - **The window** has the right shape, and the rim runs round it.
 - **The printed puzzle and key** are the ones that were made. Tests read small ones back from the SVG, and solve them again by a separate, exhaustive search. No test renders the SVG.
 - **The printed glass.** Each triangle lies beside its line, separate strips aren't taken for one, and neighbors get colors that are well apart.

@@ -21,6 +21,7 @@ test "a search finds the key and no other answer, and the model agrees with the 
   expect bare.answers() == [key]
   expect (bare.after_counting() == key) == (level is :easy)
   expect (bare.after_avoiding_loops() == key) == (level is not :hard)
+  expect bare.after_pairing() == key
 }
 
 test "the model agrees with the level of a puzzle of the default size" {
@@ -31,6 +32,7 @@ test "the model agrees with the level of a puzzle of the default size" {
   expect not key.breaks_a_rule() and key.places_of("?").is_empty()
   expect (bare.after_counting() == key) == (level is :easy)
   expect (bare.after_avoiding_loops() == key) == (level is not :hard)
+  expect bare.after_pairing() == key
 }
 
 test "every number that's left is needed" {

@@ -126,6 +126,71 @@ pub fn Picture.after_avoiding_loops(self) -> Picture {
   }
 }
 
+// A mark for each of the panes around one corner.
+type Way = Map<(Int, Int), u8>
+
+// Each pane's group. The panes of a group are known to slant alike.
+type Groups = Map<(Int, Int), (Int, Int)>
+
+// Draws every line that the hard level's steps can find. The picture has to have an answer.
+pub fn Picture.after_pairing(self) -> Picture {
+  var now = copy self, groups: Groups = Map.of(@places_of(`?\/`), pane => (pane, pane))
+  loop {
+    before = (copy now, copy groups)
+    ways = Map.of(@places_of(".01234"), ((x, y)) => ((x, y), now.ways_around(x, y, groups)))
+    for _, here in ways {
+      for (x, y), mark in here[0] {
+        if here.all(way => way[(x, y)] == mark) { now.rows[y][x] = mark }
+      }
+    }
+
+    for (x, y) in now.places_of("?") {
+      for (right, down) in [(1, 0), (0, 1), (-1, 0), (0, -1)] {
+        pane = (x, y)
+        neighbor = (x + 2 * right, y + 2 * down)
+        if not groups.has(neighbor) { continue }
+        ends = [(x + right - down, y + down - right), (x + right + down, y + down + right)]
+        may_make_v = `\/`.bytes.any(mark => {
+          ends.all(end => ways[end].any(way => way[pane] == mark and way[neighbor] != mark))
+        })
+
+        if not may_make_v { groups = merged(groups, groups[pane], groups[neighbor]) }
+      }
+    }
+
+    if (now, groups) == before { now = now.after_avoiding_loops() }
+    if (now, groups) == before { return now }
+  }
+}
+
+fn merged(groups: Groups, one: (Int, Int), other: (Int, Int)) -> Groups {
+  Map.of_pairs(groups.map((pane, group) => (pane, if group == other { one } else { group })))
+}
+
+// Every way to finish the panes around a corner that fits its number, if it has one, and in which
+// no two neighbors of one group make a V.
+fn Picture.ways_around(self, x: Int, y: Int, groups: Groups) -> List<Way> {
+  panes = @around(x, y).filter(((column, row, _)) => @rows[row][column] != ' ')
+  var ways: List<Way> = [Map()]
+  for (column, row, _) in panes {
+    marks = `\/`.bytes.filter(mark => @rows[row][column] == '?' or @rows[row][column] == mark)
+    ways = ways.flat_map(way => marks.map(mark => {
+      var longer = copy way
+      longer[(column, row)] = mark
+      longer
+    }))
+  }
+
+  ways.filter(way => {
+    touching = panes.count(((column, row, mark)) => way[(column, row)] == mark)
+    splits_group = way.any((a, mark) => {
+      way.any((b, other) => (a.0 == b.0 or a.1 == b.1) and groups[a] == groups[b] and mark != other)
+    })
+
+    not splits_group and (@rows[y][x] == '.' or touching == Int(@rows[y][x] - '0'))
+  })
+}
+
 fn Picture.with_mark(self, x: Int, y: Int, mark: u8) -> Picture {
   var marked = copy self
   marked.rows[y][x] = mark

@@ -62,6 +62,20 @@ test "a 2 passes a pair that slants alike on to the next number" {
   expect worked(expected, :medium).places_of("?").size == 6
 }
 
+test "two neighbors slant alike if a chain of such pairs links them" {
+  expected = picture(`
+    . 1 1 .
+     \ \ \
+    1 . 2 1
+     \ \ \
+    . 3 . 1
+     / \ \
+    . . 1 .
+    `)
+
+  expect worked(expected, :hard) == expected
+}
+
 type Small = Int where 1 <= it <= 4
 
 // A puzzle with about half of its numbers, which may well have several answers.
@@ -94,6 +108,16 @@ test "the medium solver finds just what counting and avoiding loops do" (
   puzzle = loose_puzzle(Window(shape, 2 * columns, 2 * rows), seed)
   expect picture_of(puzzle, deduce(puzzle, :medium))
     == picture_of(puzzle, []).after_avoiding_loops()
+}
+
+test "the hard solver finds just what those steps and panes that slant alike do" (
+  shape: Shape,
+  columns: Small,
+  rows: Small,
+  seed: u32,
+) {
+  puzzle = loose_puzzle(Window(shape, 2 * columns, 2 * rows), seed)
+  expect picture_of(puzzle, deduce(puzzle, :hard)) == picture_of(puzzle, []).after_pairing()
 }
 
 test "each line that's found is in every answer" (
