@@ -74,6 +74,11 @@ test "a small window keeps enough folds for a medium puzzle" {
   expect made(Window(each(Shape.all), 3, 3), :medium, each(0..5)).level == :medium
 }
 
+test "a medium puzzle is found even where it needs a giveaway, or an unlucky seed misses it" {
+  (window, seed) = each((Window(:rectangle, 2, 2), 1), (Window(:gothic, 4, 2), 553))
+  expect made(window, :medium, seed).level == :medium
+}
+
 test "a window that's too small for its level is refused" {
   expect made(Window(:rectangle, 1, 1), :hard, 1) fails NoneFound {}
   expect made(Window(:rectangle, 6, 1), :medium, 1) fails NoneFound {}

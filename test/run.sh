@@ -15,6 +15,12 @@ grep -q 'medium · gothic 10 × 15 · seed 7' saved.svg
 
 "$PROGRAM" --help | grep -q usage
 
+# A window with no room for its level is refused at once, however long it is.
+status=0
+timeout 20 "$PROGRAM" --columns 1 --rows 65535 2> refusal.txt || status=$?
+[ $status = 1 ]
+grep -q 'at least 3 columns and 3 rows' refusal.txt
+
 # A poster's puzzle and its key, from separate runs, have the same numbers at the same corners.
 for show in puzzle key; do
   "$PROGRAM" --shape rose --columns 40 --rows 40 --level hard --seed 1 --show $show --out $show.svg
