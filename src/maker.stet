@@ -32,6 +32,10 @@ pub type Design {
 pub fn make(window: Window, level: Level, edit rng: Rng) -> Design {
   claim if succeeds { result.puzzle.window == window and result.level == level }
 
+  // A refusal comes before any search, so it's quick and doesn't depend on the seed.
+  claim if fails { pattern.choose_lines never called }
+  claim if level is :easy { succeeds }
+
   for _ in 0..max_tries {
     key = pattern.choose_lines(window, edit rng)
     puzzle = thinned(fully_numbered(window, key), level, edit rng)

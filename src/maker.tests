@@ -1,3 +1,4 @@
+import ./board
 import ./model { picture, picture_of }
 import ./outline { Shape }
 
@@ -82,6 +83,44 @@ test "a medium puzzle is found even where it needs a giveaway, or an unlucky see
 test "a window that's too small for its level is refused" {
   expect made(Window(:rectangle, 1, 1), :hard, 1) fails NoneFound {}
   expect made(Window(:rectangle, 6, 1), :medium, 1) fails NoneFound {}
+}
+
+// Tries every answer with every choice of its numbers, so the window has to be tiny.
+fn has_a_puzzle(window: Window, level: Level) -> Bool {
+  panes = window.panes()
+  for slants in 0..1 << panes.size {
+    key = board.fill(window, panes, pane => {
+      at = panes.find(pane) else panic("fill asks only about these panes")
+      Slant.all[(slants >> at) & 1]
+    })
+
+    var puzzles: List<Puzzle> = [fully_numbered(window, key)]
+    for corner, number in fully_numbered(window, key).numbers {
+      if number is none { continue }
+      thinner = puzzles.map(puzzle => {
+        var without = copy puzzle
+        without.numbers[corner] = none
+        without
+      })
+
+      puzzles.append(thinner)
+    }
+
+    if puzzles.any(puzzle => easiest_level(puzzle) == level) { return true }
+  }
+
+  false
+}
+
+test "a window is refused only if it has no puzzle of that level" {
+  level = each(Level.all)
+  window = Window(each(Shape.all), each(1..=4), each(1..=4))
+  design = made(window, level, 1) catch NoneFound {} {
+    expect not has_a_puzzle(window, level)
+    return
+  }
+
+  expect picture_of(design.puzzle, []).answers() == [picture_of(design.puzzle, design.key)]
 }
 
 test "only a window that's one pane across, or a medium one of four panes, is refused" {
