@@ -15,10 +15,10 @@
 7. The same options and seed make the same puzzle, so a key that's printed later still fits.
 
 ## Other rules
-- A puzzle keeps only the numbers that its level's steps need. Medium and hard ones lose their giveaways, such as 0 and 4, first.
+- A puzzle keeps only the numbers that its level's steps need. Medium and hard ones lose their giveaways, such as 0 and 4, first, unless the window is so tiny that 1,000 tries at that miss the level.
 - The answer is chosen so that its strips wind like ribbons, and seldom fold into blots of one tint. A strip that bends around a line's loose end has the same tint on both sides of that line.
 - The key repeats the puzzle's numbers, in smaller discs.
-- The program gives up after 1,000 answers that don't thin to the chosen level, and never passes off an easier puzzle. That happens for a medium or hard window that's one pane wide or tall, and a medium one of four panes.
+- A window is refused only if it has no puzzle of the chosen level, and then at once and for every seed. That's a medium or hard window that's one pane wide or tall, and a medium gothic 3 × 2, where no loop fits. An easier puzzle is never passed off instead.
 - A side can have up to 65,535 panes, since corners are numbered in 32 bits. Time and memory run out long before that.
 - A gothic or arched window that's too low for its arch gets a flatter one.
 - `--out` replaces its file whole, or leaves it as it was.

@@ -22,7 +22,7 @@ That saves a puzzle beside its key. Without `--out`, the SVG is printed. Each ca
 
 A puzzle for a magazine page takes under a second. Posters take much longer: 5 to 30 seconds for 50 × 50, depending on the machine and the seed, and minutes for 85 × 85.
 
-It exits with 1 if it finds no puzzle of that level in the window, 2 for a wrong option, and 3 if it can't write the picture.
+It exits with 1 if the window is too small or too narrow for a puzzle of that level, 2 for a wrong option, and 3 if it can't write the picture.
 
 ## Levels
 
@@ -39,6 +39,7 @@ Each level adds a kind of step, and its puzzles need that step at least once.
 - Of the puzzles that have an answer, the easy solver finishes exactly those that a reader can finish by counting, and the medium solver exactly those that a reader can finish by counting and avoiding loops. The reader may take steps in any order. src/reader.stet defines them, apart from the solver.
 - Each half of a pane is in exactly one strip, and so has one tint. Halves that meet at a pane's side are in the same strip, and two strips that share a line have different tints.
 - Drawing a bare sheet never calls the solver, or the code that draws the glass or the lines.
+- A window is refused only for its panes and the level, never for the seed, and before any search. An easy puzzle is never refused.
 
 These are checked on every run, and it's proved that no puzzle is made without passing:
 
@@ -48,7 +49,8 @@ These are checked on every run, and it's proved that no puzzle is made without p
 
 The proofs stop before the SVG is written, and don't say that a run succeeds. These are only tested:
 
-- **A puzzle is found.** No run panics, as it would if both of a pane's diagonals closed a loop or a strip had no tint left, and only the smallest or narrowest windows are refused.
+- **A puzzle is found.** No run panics, as it would if both of a pane's diagonals closed a loop, a strip had no tint left, or 2,000 tries all missed the level.
+- **A window that's refused has no puzzle of that level.** Tests try every puzzle in those of up to four panes, and find that no window of 3 × 3 or more is refused.
 - **The hard step.** It's proved never to be wrong, but not that it's the step described under Levels, so not that a reader can finish a hard puzzle without guessing. Tests compare the hard solver with a separate model of that step.
 - **The window** has the right shape, and the rim runs round it.
 - **The printed puzzle and key** are the ones that were made. Tests read small ones back from the SVG, and solve them again by a separate, exhaustive search. No test renders the SVG.

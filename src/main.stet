@@ -31,10 +31,10 @@ fn main() -> u8 {
   seed = options.seed else u64(Random.below(picked_seeds))
   var rng = random.new(seed)
   window = Window(options.shape, options.columns, options.rows)
-  design = maker.make(window, options.level, edit rng) catch maker.NoneFound {} {
+  design = maker.make(window, options.level, edit rng) catch maker.NoRoom {} {
     return io.report(
       1,
-      "diagonals: found no {options.level.name} puzzle in {maker.max_tries} tries. Try a larger window.",
+      "diagonals: this window has no {options.level.name} puzzle. Try at least 3 columns and 3 rows.",
     )
   }
 

@@ -81,6 +81,8 @@ const pinned: List<(Text, Text)> = [
   ("--seed 0", "664c1b97ede75f13"),
   ("--seed 18446744073709551615", "bf7fd97f7ec795e0"),
   ("--columns 3 --rows 3 --seed 4", "79c041d16ccc8b7d"),
+  ("--columns 2 --rows 2 --seed 1", "0c1be62cbf542599"),
+  ("--columns 4 --rows 2 --seed 553", "bbc8f77ae064ec9a"),
   ("--columns 14 --rows 9 --seed 13", "5f2a903cb084ba5b"),
   ("--shape arch --columns 15 --rows 4 --seed 14", "4b1829d36aa4ce50"),
   ("--shape rose --columns 14 --rows 14 --level hard --seed 7", "dd54d35021c70d3f"),
@@ -132,7 +134,7 @@ test "a level that the window can't hold is refused, and nothing is saved" with 
   with_tool(() => {
     expect run_command("--columns 1 --rows 1 --level hard --out old.svg") == CommandResult {
       exit_code: 1,
-      stderr: "diagonals: found no hard puzzle in 1000 tries. Try a larger window.\n",
+      stderr: "diagonals: this window has no hard puzzle. Try at least 3 columns and 3 rows.\n",
     }
 
     expect read_file("old.svg") == "an earlier picture"

@@ -6,10 +6,13 @@ import ./reader { can_finish }
 import ./solver { Level, solves }
 import ./window { Slant, Window }
 
-// A window of any ordinary size needs a try or two. A tiny one may have no such puzzle at all.
-pub const max_tries = 1000
+// A window of any ordinary size needs a try or two. A tiny one may seldom or never reach its level
+// without a giveaway, so later tries spare them. Seeds that are already printed rely on this count.
+const tries_against_giveaways = 1000
+const max_tries = 2 * tries_against_giveaways
 
-pub type NoneFound {}
+// The window has no puzzle of that level.
+pub type NoRoom {}
 
 // A finished puzzle and its key.
 pub type Design {
@@ -34,16 +37,31 @@ pub fn make(window: Window, level: Level, edit rng: Rng) -> Design {
 
   // A refusal comes before any search, so it's quick and doesn't depend on the seed.
   claim if fails { pattern.choose_lines never called }
+  claim fails == not has_room(window, level)
   claim if level is :easy { succeeds }
 
-  for _ in 0..max_tries {
+  if not has_room(window, level) { fail NoRoom {} }
+  for tries in 0..max_tries {
     key = pattern.choose_lines(window, edit rng)
-    puzzle = thinned(fully_numbered(window, key), level, edit rng)
+    giveaways_first = level is not :easy and tries < tries_against_giveaways
+    puzzle = thinned(fully_numbered(window, key), level, giveaways_first, edit rng)
     needed = easiest_level(puzzle) else panic("thinning left a puzzle that can't be solved")
     if needed == level { return Design { puzzle, key, level } }
   }
 
-  fail NoneFound {}
+  panic("a window with room for a level soon gives a puzzle of it")
+}
+
+// Whether a puzzle in this window could need the step that this level adds.
+fn has_room(window: Window, level: Level) -> Bool {
+  match level {
+    :easy => true
+    // A loop needs a corner with four panes around it. The lower right one has that corner's
+    // number.
+    :medium => window.panes().any(corner => window.pane_count_at(corner) == 4)
+    // Panes that slant alike tell no more than counting does, unless a third meets them.
+    :hard => window.columns > 1 and window.rows > 1
+  }
 }
 
 fn easiest_level(puzzle: Puzzle) -> Level? { Level.all.first_where(level => solves(puzzle, level)) }
@@ -64,11 +82,11 @@ fn fully_numbered(window: Window, lines: [Slant?]) -> Puzzle {
 }
 
 // Rubs out each number that this level's steps can do without.
-fn thinned(full: Puzzle, level: Level, edit rng: Rng) -> Puzzle {
+fn thinned(full: Puzzle, level: Level, giveaways_first: Bool, edit rng: Rng) -> Puzzle {
   claim only_omits_numbers(full, result)
 
   var puzzle = copy full
-  for corner in thinning_order(full, level, edit rng) {
+  for corner in thinning_order(full, giveaways_first, edit rng) {
     puzzle.numbers[corner] = none
     if not solves(puzzle, level) { puzzle.numbers[corner] = full.numbers[corner] }
   }
@@ -82,16 +100,16 @@ spec fn only_omits_numbers(full: Puzzle, thin: Puzzle) -> Bool {
     and every corner, number in thin.numbers { number is none or number == full.numbers[corner] }
 }
 
-// The first numbers to be tried are the likeliest to go, so harder puzzles start with the
-// giveaways.
-fn thinning_order(puzzle: Puzzle, level: Level, edit rng: Rng) -> List<Size> {
+// The first numbers to be tried are the likeliest to go, so starting with the giveaways makes a
+// puzzle harder.
+fn thinning_order(puzzle: Puzzle, giveaways_first: Bool, edit rng: Rng) -> List<Size> {
   var corners = List<Size>()
   for corner, number in puzzle.numbers {
     if number is not none { corners.push(corner) }
   }
 
   rng.shuffle(edit corners)
-  if level is not :easy { corners.sort_by(corner => not is_giveaway(puzzle, corner)) }
+  if giveaways_first { corners.sort_by(corner => not is_giveaway(puzzle, corner)) }
   corners
 }
 

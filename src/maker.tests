@@ -81,8 +81,8 @@ test "a medium puzzle is found even where it needs a giveaway, or an unlucky see
 }
 
 test "a window that's too small for its level is refused" {
-  expect made(Window(:rectangle, 1, 1), :hard, 1) fails NoneFound {}
-  expect made(Window(:rectangle, 6, 1), :medium, 1) fails NoneFound {}
+  expect made(Window(:rectangle, 1, 1), :hard, 1) fails NoRoom {}
+  expect made(Window(:rectangle, 6, 1), :medium, 1) fails NoRoom {}
 }
 
 // Tries every answer with every choice of its numbers, so the window has to be tiny.
@@ -115,20 +115,38 @@ fn has_a_puzzle(window: Window, level: Level) -> Bool {
 test "a window is refused only if it has no puzzle of that level" {
   level = each(Level.all)
   window = Window(each(Shape.all), each(1..=4), each(1..=4))
-  design = made(window, level, 1) catch NoneFound {} {
-    expect not has_a_puzzle(window, level)
-    return
-  }
-
-  expect picture_of(design.puzzle, []).answers() == [picture_of(design.puzzle, design.key)]
+  expect has_room(window, level) or not has_a_puzzle(window, level)
 }
 
-test "only a window that's one pane across, or a medium one of four panes, is refused" {
+type Roomy = Int where 3 <= it <= 40
+
+test "a window of 3 columns and 3 rows or more has room for every level" (
+  shape: Shape,
+  columns: Roomy,
+  rows: Roomy,
+) {
+  expect Level.all.all(level => has_room(Window(shape, columns, rows), level))
+}
+
+type Tiny = Int where 1 <= it <= 5
+
+test "a tiny window that has room gives a puzzle for any seed" (
+  shape: Shape,
+  columns: Tiny,
+  rows: Tiny,
+  level: Level,
+  seed: u32,
+) {
+  window = Window(shape, columns, rows)
+  if has_room(window, level) { expect made(window, level, seed).level == level }
+}
+
+test "only a window that's one pane across, or a medium gothic 3 by 2, is refused" {
   (columns, rows, level) = (each(1..=4), each(1..=4), each(Level.all))
   window = Window(each(Shape.all), columns, rows)
   is_narrow = min(columns, rows) == 1
-  if (level is not :easy and is_narrow) or (level is :medium and window.panes().size == 4) {
-    expect made(window, level, 1) fails NoneFound {}
+  if (level is not :easy and is_narrow) or (level is :medium and window == Window(:gothic, 3, 2)) {
+    expect made(window, level, 1) fails NoRoom {}
   } else {
     design = made(window, level, 1)
     expect picture_of(design.puzzle, []).answers() == [picture_of(design.puzzle, design.key)]
