@@ -12,6 +12,8 @@ That saves a puzzle beside its key. Without `--out`, the SVG is printed. Each ca
     tmp/main --shape rose --columns 14 --rows 14 --level hard --seed 7 --show puzzle > puzzle.svg
     tmp/main --shape rose --columns 14 --rows 14 --level hard --seed 7 --show key > key.svg
 
+Give each puzzle a seed of its own. With the same seed, shape and size, the three levels usually have the same answer.
+
 | Option | Values | Default |
 |-|-|-|
 | `--shape` | `gothic` (pointed), `arch` (round top), `rose` (round), `rectangle` | `gothic` |
@@ -39,7 +41,7 @@ Each level adds a kind of step, and its puzzles need that step at least once.
 - Of the puzzles that have an answer, the easy solver finishes exactly those that a reader can finish by counting, and the medium solver exactly those that a reader can finish by counting and avoiding loops. The reader may take steps in any order. src/reader.stet defines them, apart from the solver.
 - Each half of a pane is in exactly one strip, and so has one tint. Halves that meet at a pane's side are in the same strip, and two strips that share a line have different tints.
 - Drawing a bare sheet never calls the solver, or the code that draws the glass or the lines.
-- A window is refused only for its panes and the level, never for the seed, and before any search. An easy puzzle is never refused.
+- Whether a window is refused doesn't depend on the seed, and is decided before any search. An easy puzzle is never refused.
 
 These are checked on every run, and it's proved that no puzzle is made without passing:
 
@@ -50,7 +52,8 @@ These are checked on every run, and it's proved that no puzzle is made without p
 The proofs stop before the SVG is written, and don't say that a run succeeds. These are only tested:
 
 - **A puzzle is found.** No run panics, as it would if both of a pane's diagonals closed a loop, a strip had no tint left, or 2,000 tries all missed the level.
-- **A window that's refused has no puzzle of that level.** Tests try every puzzle in those of up to four panes, and find that no window of 3 × 3 or more is refused.
+- **A window that's refused has no puzzle of that level.** Tests try every puzzle in those of up to four panes, and check that windows from 3 × 3 to 40 × 40 have room.
+- **The numbers are thinned** until each one that's left is needed.
 - **The hard step.** It's proved never to be wrong, but not that it's the step described under Levels, so not that a reader can finish a hard puzzle without guessing. Tests compare the hard solver with a separate model of that step.
 - **The window** has the right shape, and the rim runs round it.
 - **The printed puzzle and key** are the ones that were made. Tests read small ones back from the SVG, and solve them again by a separate, exhaustive search. No test renders the SVG.

@@ -56,9 +56,8 @@ pub fn make(window: Window, level: Level, edit rng: Rng) -> Design {
 fn has_room(window: Window, level: Level) -> Bool {
   match level {
     :easy => true
-    // A loop needs a corner with four panes around it. The lower right one has that corner's
-    // number.
-    :medium => window.panes().any(corner => window.pane_count_at(corner) == 4)
+    // A loop needs four panes around a corner, which is then the top left corner of one of them.
+    :medium => window.panes().any(pane => window.pane_count_at(pane) == 4)
     // Panes that slant alike tell no more than counting does, unless a third meets them.
     :hard => window.columns > 1 and window.rows > 1
   }
