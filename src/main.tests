@@ -141,6 +141,40 @@ test "a level that the window can't hold is refused, and nothing is saved" with 
   })
 }
 
+const too_large: List<Text> = [
+  "--columns 1 --rows 10001 --level hard",
+  "--shape rose --columns 101 --rows 100 --level easy --seed 1",
+  "--columns 667",
+  "--rows 1001",
+  "--columns 1000 --rows 1000",
+  "--columns 65535 --rows 65535 --seed 1",
+]
+
+fn check_too_large(options: Str) {
+  for out in ["", " --out old.svg", " --out big.svg"] {
+    refusal = run_command("{options}{out}")
+    expect refusal.exit_code == 2 and refusal.stdout == ""
+    expect refusal.stderr.contains("10000")
+  }
+
+  expect read_file("old.svg") == "an earlier picture" and read_file("big.svg") is none
+}
+
+test "a window that's too large is a wrong option, and nothing is saved" with scenarios {
+  with_tool(() => {
+    for options in too_large { check_too_large(options) }
+  })
+}
+
+test "a window at the limit can still be refused for having no room" with scenarios {
+  with_tool(() => {
+    expect run_command("--columns 1 --rows 10000 --level hard") == CommandResult {
+      exit_code: 1,
+      stderr: "diagonals: this window has no hard puzzle. Try at least 3 columns and 3 rows.\n",
+    }
+  })
+}
+
 test "a wrong option is refused by name" with scenarios {
   with_tool(() => {
     for wrong in ["--columns 0", "--rows 65536", "--seed -1", "--shape star", "--level evil"] {
