@@ -166,6 +166,25 @@ test "a window that's too large is a wrong option, and nothing is saved" with sc
   })
 }
 
+type Side = Int where 1 <= it <= 10_000
+
+test "any window over the limit is refused, whatever its shape, level and seed" (
+  side: Side,
+  excess: u32,
+  shape: Shape,
+  level: Level,
+  seed: u64,
+) with scenarios {
+  others = "--shape {shape.name} --level {level.name} --seed {seed}"
+  shortest = 10_000 / side + 1
+  with_tool(() => {
+    for other_side in [shortest, shortest + excess] {
+      check_too_large("--columns {side} --rows {other_side} {others}")
+      check_too_large("--columns {other_side} --rows {side} {others}")
+    }
+  })
+}
+
 test "a window at the limit can still be refused for having no room" with scenarios {
   with_tool(() => {
     expect run_command("--columns 1 --rows 10000 --level hard") == CommandResult {

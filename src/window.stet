@@ -4,6 +4,9 @@
 // list can be indexed by either, and no pane has the number of a corner on the right or the bottom.
 import ./outline { Outline, Shape }
 
+// The most that columns times rows may be. The time to make a puzzle grows with about its square.
+pub const max_area = 10_000
+
 // With longer sides, a corner's number wouldn't fit in the 32 bits that a union-find has for it.
 pub type Length = Int where 1 <= it <= 65_535
 
@@ -40,6 +43,7 @@ pub type Window {
   is_glass: List<Bool>,
 }
   claim fits_grid(@is_glass, @columns, @rows)
+  claim @columns * @rows <= max_area
 
 // There's an item for each corner, and no pane starts from the right side or the bottom.
 spec fn fits_grid(is_glass: [Bool], columns: Length, rows: Length) -> Bool {
@@ -53,6 +57,9 @@ spec fn fits_grid(is_glass: [Bool], columns: Length, rows: Length) -> Bool {
 
 // A window has a pane in each square whose middle is inside its outline.
 pub fn Window.new(shape: Shape, columns: Length, rows: Length) -> Window {
+  // All work that grows with the size starts here, so a larger one has to be refused first.
+  proved require columns * rows <= max_area
+
   border = Outline(shape, F64(columns), F64(rows))
   var is_glass = List<Bool>()
   for corner in 0..(columns + 1) * (rows + 1) {
