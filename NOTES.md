@@ -6,7 +6,6 @@
 - Should the puzzle and its key be on one sheet? They are by default, and each can be drawn alone.
 - Should one seed give a different answer at each level? Today it usually gives the same lines at all three, so an easy puzzle's key also answers the hard one of that seed, shape and size. Mixing the level into the seed would stop that, but change puzzles that are already printed (rule 7).
 - Should a bare puzzle show its seed? It does, so that its key can be printed later, but then anyone with the program can print the key. The seed could go to standard error instead.
-- Should a window that would take hours be refused? Time grows with about the square of the number of panes, so `--columns 1000 --rows 1000` is accepted and runs silently, in effect for ever. SPEC.md gives no largest size.
 
 ## Rules that must always hold
 1. The key has one diagonal in every pane, and they never form a closed loop.
@@ -16,12 +15,13 @@
 5. The bare puzzle shows nothing of its answer.
 6. In the key, each strip has one tint, and two strips that share a line have different tints.
 7. The same options and seed make the same puzzle, so a key that's printed later still fits.
+8. A window whose columns times rows is over 10000 is refused at once, before any work that grows with its size.
 
 ## Other rules
 - A puzzle keeps only the numbers that its level's steps need. Medium and hard ones lose their giveaways, such as 0 and 4, first, unless the window is so tiny that 1,000 tries at that miss the level.
 - The answer is chosen so that its strips wind like ribbons, and seldom fold into blots of one tint. A strip that bends around a line's loose end has the same tint on both sides of that line.
 - The key repeats the puzzle's numbers, in smaller discs.
-- A window is refused only if it has no puzzle of the chosen level, and then at once and for every seed. That's a medium or hard window that's one pane wide or tall, and a medium gothic 3 × 2, where no loop fits. An easier puzzle is never passed off instead.
-- A side can have up to 65,535 panes, since corners are numbered in 32 bits. Time and memory run out long before that.
+- A window within the limit is refused only if it has no puzzle of the chosen level, and then at once and for every seed. That's a medium or hard window that's one pane wide or tall, and a medium gothic 3 × 2, where no loop fits. An easier puzzle is never passed off instead.
+- A window that's over the limit and also has no room for its level is a wrong option, and exits with 2.
 - A gothic or arched window that's too low for its arch gets a flatter one. A rose is a circle only if its columns and rows are equal, and otherwise has two round ends and straight sides.
 - `--out` replaces its file whole, or leaves it as it was.

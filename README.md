@@ -22,9 +22,11 @@ Give each puzzle a seed of its own. With the same seed, shape and size, the thre
 | `--seed` | a whole number, 0 or more | a random one |
 | `--show` | `both`, `puzzle`, `key` | `both` |
 
+Columns times rows may be at most 10000, whatever the shape, so 100 × 100 and 2 × 5000 are allowed, and 101 × 100 isn't. A side that isn't given counts at its default.
+
 A puzzle for a magazine page takes under a second. Posters take much longer: 5 to 30 seconds for 50 × 50, depending on the machine and the seed, and minutes for 85 × 85.
 
-It exits with 1 if the window is too small or too narrow for a puzzle of that level, 2 for a wrong option, and 3 if it can't write the picture.
+It exits with 1 if the window is too small or too narrow for a puzzle of that level, 2 for a wrong option or a window over the limit, and 3 if it can't write the picture.
 
 ## Levels
 
@@ -41,7 +43,8 @@ Each level adds a kind of step, and its puzzles need that step at least once.
 - Of the puzzles that have an answer, the easy solver finishes exactly those that a reader can finish by counting, and the medium solver exactly those that a reader can finish by counting and avoiding loops. The reader may take steps in any order. src/reader.stet defines them, apart from the solver.
 - Each half of a pane is in exactly one strip, and so has one tint. Halves that meet at a pane's side are in the same strip, and two strips that share a line have different tints.
 - Drawing a bare sheet never calls the solver, or the code that draws the glass or the lines.
-- Whether a window is refused doesn't depend on the seed, and is decided before any search. An easy puzzle is never refused.
+- No window over the limit is ever laid out, so no puzzle is searched for in one.
+- Whether a window has room for its level doesn't depend on the seed, and is decided before any search. There's always room for an easy puzzle.
 
 These are checked on every run, and it's proved that no puzzle is made without passing:
 
@@ -52,7 +55,8 @@ These are checked on every run, and it's proved that no puzzle is made without p
 The proofs stop before the SVG is written, and don't say that a run succeeds. These are only tested:
 
 - **A puzzle is found.** No run panics, as it would if both of a pane's diagonals closed a loop, a strip had no tint left, or 2,000 tries all missed the level.
-- **A window that's refused has no puzzle of that level.** Tests try every puzzle in those of up to four panes, and check that windows from 3 × 3 to 40 × 40 have room.
+- **A window over the limit is reported** as a wrong option, and one within it isn't.
+- **A window that's refused for lack of room has no puzzle of that level.** Tests try every puzzle in those of up to four panes, and check that windows from 3 × 3 to 40 × 40 have room.
 - **The numbers are thinned** until each one that's left is needed.
 - **The hard step.** It's proved never to be wrong, but not that it's the step described under Levels, so not that a reader can finish a hard puzzle without guessing. Tests compare the hard solver with a separate model of that step.
 - **The window** has the right shape, and the rim runs round it.

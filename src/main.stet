@@ -6,12 +6,13 @@ import ./maker
 import ./outline { Shape }
 import ./sheet { Show }
 import ./solver { Level }
-import ./window { Length, Window }
+import ./window { Length, Window, max_area }
 
 // A seed that the program picks is short enough to copy from a printed page.
 const picked_seeds = 1_000_000
 
 // Makes a stained glass puzzle of diagonals, as an SVG picture.
+// Columns times rows may be at most 10000.
 data Options {
   shape: Shape = :gothic,  // the window's shape
   columns: Length = 10,    // its width in panes
@@ -20,14 +21,20 @@ data Options {
   seed: u64?,              // repeat the puzzle with this seed in its caption
   show: Show = :both,      // what to draw
   out: cli.File?,          // save the picture here instead of printing it
-}
+} where columns * rows <= max_area, "columns times rows may be at most 10000"
 
 Options is cli.Cli {
   shape as "--shape", level as "--level", show as "--show", out as "-o --out"
 }
 
+// For a side that's out of range, cli gives only that side's range, or none if it overflows.
+fn with_size_limit(take e: cli.Error) -> cli.Error {
+  if e.reason is not :invalid or (e.name != "--columns" and e.name != "--rows") { return e }
+  cli.invalid("diagonals", "{e.name} must be at least 1, and columns times rows at most {max_area}")
+}
+
 fn main() -> u8 {
-  options = cli.read<Options>("diagonals") catch e { return cli.report(e) }
+  options = cli.read<Options>("diagonals") catch e { return cli.report(with_size_limit(e)) }
   seed = options.seed else u64(Random.below(picked_seeds))
   var rng = random.new(seed)
   window = Window(options.shape, options.columns, options.rows)

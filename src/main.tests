@@ -148,6 +148,9 @@ const too_large: List<Text> = [
   "--rows 1001",
   "--columns 1000 --rows 1000",
   "--columns 65535 --rows 65535 --seed 1",
+  "--columns 4294967296 --rows 4294967296",
+  "--columns 99999999999999999999",
+  "--rows 99999999999999999999",
 ]
 
 fn check_too_large(options: Str) {
@@ -182,6 +185,31 @@ test "any window over the limit is refused, whatever its shape, level and seed" 
       check_too_large("--columns {side} --rows {other_side} {others}")
       check_too_large("--columns {other_side} --rows {side} {others}")
     }
+  })
+}
+
+// Making a puzzle this large takes too long for a test, so this command stops after its options.
+fn read_options() -> u8 {
+  _ = cli.read<Options>("diagonals") catch e { return cli.report(e) }
+  0
+}
+
+test "the options of a window that's just within the limit are accepted" (side: Side)
+    with scenarios {
+  scenarios.run(read_options, autostart: false, () => {
+    for columns in [side, 1, 2, 100, 10_000] {
+      expect run_command("--columns {columns} --rows {10_000 / columns}") == CommandResult {}
+    }
+
+    expect run_command("--columns 666") == CommandResult {}
+    expect run_command("--rows 1000") == CommandResult {}
+  })
+}
+
+test "the help gives the limit" with scenarios {
+  with_tool(() => {
+    help = run_command("--help").stdout
+    expect help.contains("Columns times rows may be at most 10000.") and not help.contains("65535")
   })
 }
 

@@ -7,8 +7,7 @@ import ./outline { Outline, Shape }
 // The most that columns times rows may be. The time to make a puzzle grows with about its square.
 pub const max_area = 10_000
 
-// With longer sides, a corner's number wouldn't fit in the 32 bits that a union-find has for it.
-pub type Length = Int where 1 <= it <= 65_535
+pub type Length = Int where 1 <= it <= max_area
 
 // Read from left to right, `\` is falling and `/` is rising.
 pub type Slant = falling | rising

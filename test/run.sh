@@ -17,9 +17,19 @@ grep -q 'medium · gothic 10 × 15 · seed 7' saved.svg
 
 # A window with no room for its level is refused at once, however long it is.
 status=0
-timeout 20 "$PROGRAM" --columns 1 --rows 65535 2> refusal.txt || status=$?
+timeout 20 "$PROGRAM" --columns 1 --rows 10000 2> refusal.txt || status=$?
 [ $status = 1 ]
 grep -q 'at least 3 columns and 3 rows' refusal.txt
+
+# So is one that's over the limit, and nothing is printed or saved.
+for size in '--columns 101 --rows 100' '--columns 10000 --rows 10000' '--columns 65535 --rows 65535'; do
+  status=0
+  timeout 20 "$PROGRAM" $size --out saved.svg > output.txt 2> refusal.txt || status=$?
+  [ $status = 2 ]
+  [ ! -s output.txt ]
+  grep -q 10000 refusal.txt
+  cmp printed.svg saved.svg
+done
 
 # A poster's puzzle and its key, from separate runs, have the same numbers at the same corners.
 for show in puzzle key; do
