@@ -2,6 +2,7 @@
 import codec
 import sha256
 import server/scenarios { CommandResult, check_all_or_nothing, read_file, run_command }
+import ./legible
 import ./model { Picture, picture }
 import ./printed { Panel }
 
@@ -123,6 +124,19 @@ test "--out saves what would have been printed" with scenarios {
   with_tool(() => {
     expect run_command("{small} --seed 7 --out old.svg") == CommandResult {}
     expect read_file("old.svg") == run_command("{small} --seed 7").stdout
+  })
+}
+
+fn saved_sheet(options: Str, file: Str) -> Panel {
+  expect run_command("{options} --out {file}") == CommandResult {}
+  Panel(read_file(file) else panic("nothing was saved"))
+}
+
+test "a saved key has a line that can be seen in every pane" with scenarios {
+  with_tool(() => {
+    key = saved_sheet("--seed 7 --show key", "key.svg")
+    legible.check_lines(key)
+    expect key.picture().places_of(`\/`).size == Window(:gothic, 10, 15).panes().size
   })
 }
 

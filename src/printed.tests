@@ -6,9 +6,25 @@ pub data Element {
   name: Text,
   attributes: Map<Text, Text>,
   text: Text,
-  layer: Text,         // its class, or else that of the nearest group that has one
-  origin: (F64, F64),  // where its (0, 0) is on the sheet
+  parent: Text,            // the name of the element that it's directly in
+  layer: Text,             // its class, or else that of the nearest group that has one
+  origin: (F64, F64),      // where its (0, 0) is on the sheet
+  style: Map<Text, Text>,  // how it's painted, whether it says so itself or inherits it
 }
+
+// The attributes that an element inherits, with the values that SVG gives them if nothing else
+// does.
+const default_style: List<(Text, Text)> = [
+  ("fill", "black"),
+  ("stroke", "none"),
+  ("stroke-width", "1"),
+  ("stroke-linecap", "butt"),
+  ("stroke-linejoin", "miter"),
+  ("font-family", "serif"),
+  ("font-size", "16"),
+  ("font-weight", "normal"),
+  ("text-anchor", "start"),
+]
 
 // Every element, in the order in which they're painted.
 pub fn elements(svg: Str) -> List<Element> {
@@ -43,7 +59,13 @@ fn read_tag(tag: Str, text: Str, parent: Element?) -> Element {
   transform = attributes.get("transform") else "translate(0,0)"
   (right, down) = point(transform.trim_prefix("translate(").trim_suffix(")"))
   layer = attributes.get("class") else parent?.layer else ""
-  Element { name, attributes, text, layer, origin: (x + right, y + down) }
+  var style = parent?.style else Map.of_pairs(default_style)
+  for key, value in attributes {
+    if style.has(key) { style[key] = value }
+  }
+
+  origin = (x + right, y + down)
+  Element { name, attributes, text, parent: parent?.name else "", layer, origin, style }
 }
 
 fn point(text: Str) -> (F64, F64) {
@@ -65,7 +87,7 @@ pub fn Panel.find(self, layer: Str, name: Str) -> List<Element> {
   @elements.filter(element => element.layer == layer and element.name == name)
 }
 
-fn Panel.rim(self) -> read Element {
+pub fn Panel.rim(self) -> read Element {
   @elements.first_where(element => element.layer == "rim") else panic("the window has no rim")
 }
 
@@ -143,4 +165,11 @@ test "an element is moved by each group that it's in" {
   svg = `<g class="a" transform="translate(1,2)"><g transform="translate(30,0)"><b/></g></g><c/>`
   expect elements(svg).map(each => "{each.name} {each.layer} {each.origin.0},{each.origin.1}")
     == ["g a 1,2", "g a 31,2", "b a 31,2", "c  0,0"]
+}
+
+test "an element's style is its own, or else the nearest group's, or else the default" {
+  svg = `<g fill="red" stroke="red"><g stroke="blue"><b/><b stroke="none"/></g></g><b/>`
+  styles = elements(svg).filter(each => each.name == "b").map(each => copy each.style)
+  expect styles.map(style => "{style["fill"]} {style["stroke"]}")
+    == ["red blue", "red none", "black none"]
 }

@@ -1,6 +1,7 @@
 // These tests read the SVG back, so they check what's really printed.
 import codec
 import random
+import ./legible
 import ./model { Picture }
 import ./outline { Shape }
 import ./printed { Element, Panel }
@@ -184,6 +185,17 @@ test "nothing is painted over the numbers, and no glass over the lines" {
   design = made(Window(:arch, 5, 6), :hard, 1)
   expect layers(draw(design, 1, :puzzle)) == ["frame", "panes", "rim", "numbers"]
   expect layers(draw(design, 1, :key)) == ["frame", "glass", "lead", "rim", "numbers"]
+}
+
+test "what a reader needs can be seen, in any window" (
+  shape: Shape,
+  columns: Modest,
+  rows: Modest,
+  seed: u32,
+) {
+  design = made(Window(shape, columns, rows), :easy, seed)
+  key = Panel(draw(design, seed, :key))
+  legible.check_lines(key)
 }
 
 test "each number is dark on a white disc, which is smaller in the key" {

@@ -1,0 +1,109 @@
+// Checks that a reader can see what's on a sheet. They judge contrast and size, and name no color.
+// Lengths are in pixels, which print about a quarter of a millimeter wide.
+import colors { Color }
+import ./printed { Element, Panel }
+
+// A line of less contrast is about as faint as light gray on white.
+const min_line_contrast = 1.5
+
+// The key's lines lie on busy glass.
+const min_lead_width = 1.0
+
+// A quarter of a pane. Wider lines would crowd out what's between them.
+const max_line_width = 7.5
+
+fn color(paint: Str) -> Color {
+  colors.parse(if paint == "none" { "transparent" } else { paint }) else panic("not a color")
+}
+
+fn length(text: Str) -> F64 { text.to_float() else panic("not a length in pixels") }
+
+// The color that's this far along from one to another, in a gradient or under a sheer ink.
+fn mix(from: Color, to: Color, share: F64) -> Color {
+  colors.rgb(
+    mix_channel(from.red(), to.red(), share),
+    mix_channel(from.green(), to.green(), share),
+    mix_channel(from.blue(), to.blue(), share),
+  )
+}
+
+fn mix_channel(from: u8, to: u8, share: F64) -> u8 {
+  u8((F64(from) + share * (F64(to) - F64(from))).round().to_int() else panic("not a share"))
+}
+
+fn luminance(shade: Color) -> F64 {
+  0.2126 * light(shade.red()) + 0.7152 * light(shade.green()) + 0.0722 * light(shade.blue())
+}
+
+fn light(channel: u8) -> F64 { colors.srgb_to_linear(F64(channel) / 255.0) }
+
+// WCAG's contrast ratio, which runs from 1 for an ink that can't be seen to 21 for black on white.
+fn contrast(ink: Str, ground: Color) -> F64 {
+  expect ground.alpha() == 255
+  seen = mix(ground, color(ink), F64(color(ink).alpha()) / 255.0)
+  (a, b) = (luminance(seen) + 0.05, luminance(ground) + 0.05)
+  max(a, b) / min(a, b)
+}
+
+test "contrast is WCAG's, and an ink that's missing, clear or like its ground has none" {
+  expect contrast("#000", color("white")).to_fixed(2) == "21.00"
+  expect contrast("#fff", color("#767676")).to_fixed(2) == "4.54"
+  expect contrast(each("none", "#0000", "red"), color("#f00")) == 1.0
+}
+
+// Where an element may be, and the attributes that it may have besides those of its style.
+table understood(name: Str) -> (Literal, Literal)? {
+  "svg"             => ("", "xmlns width height viewBox")
+  "title" or "defs" => ("svg g", "")
+  "rect"            => ("svg", "width height")
+  "g"               => ("svg g", "class transform")
+  "path"            => ("g", "class d")
+  "circle"          => ("g", "r")
+  "text"            => ("g", "y")
+  "radialGradient"  => ("defs", "id cx cy r")
+  "stop"            => ("radialGradient", "offset stop-color")
+  else              => none
+}
+
+// SVG has many more ways to hide a mark, such as opacity, dashes, masks and style sheets. So a
+// sheet may only use what the checks below allow for. To use more, teach it to them first.
+fn check_nothing_is_hidden(page: Panel) {
+  for element in page.elements {
+    (parents, attributes) = understood(element.name) else panic("{element.name} isn't understood")
+    expect parents.split(' ').has(element.parent)
+    for key, _ in element.attributes {
+      expect element.style.has(key) or attributes.words().has(key)
+    }
+  }
+
+  // The paper is painted first. Every other shape is in a layer, whose order sheet.tests checks.
+  shapes = page.elements.filter(element => element.name is "rect" | "path" | "circle" | "text")
+  expect shapes[0].name == "rect"
+  expect shapes[1..].all(shape => shape.layer != "" or shape.name == "text")
+}
+
+fn check_stroke(path: Element, min_width: F64, grounds: [Color]) {
+  expect min_width <= length(path.style["stroke-width"]) <= max_line_width
+  for ground in grounds {
+    expect contrast(path.style["stroke"], ground) >= min_line_contrast
+  }
+}
+
+// Each tint's stops, and the shades on the way from one to the next.
+fn glass_shades(key: Panel) -> List<Color> {
+  Set.of(key.glass().map(piece => piece.colors)).keys().flat_map(stops => {
+    expect stops.all(stop => color(stop).alpha() == 255)
+    [pale, deep] = stops.map(color) else panic("a tint has two stops")
+    List.filled_by(17, step => mix(pale, deep, F64(step) / 16.0))
+  })
+}
+
+// The lines of a key stand out from all of its glass.
+pub fn check_lines(key: Panel) {
+  check_nothing_is_hidden(key)
+  pieces = key.find("glass", "path")
+  expect not pieces.is_empty() and pieces.all(piece => piece.style["stroke"] == "none")
+
+  [lead] = key.find("lead", "path") else panic("a key has one path of lead")
+  for path in [lead, key.rim()] { check_stroke(path, min_lead_width, glass_shades(key)) }
+}
