@@ -6,7 +6,8 @@ import ./printed { Element, Panel }
 // A line of less contrast is about as faint as light gray on white.
 const min_line_contrast = 1.5
 
-// The key's lines lie on busy glass.
+// A hairline will do for a pane's side, but the key's lines lie on busy glass.
+const min_side_width = 0.5
 const min_lead_width = 1.0
 
 // A quarter of a pane. Wider lines would crowd out what's between them.
@@ -106,4 +107,15 @@ pub fn check_lines(key: Panel) {
 
   [lead] = key.find("lead", "path") else panic("a key has one path of lead")
   for path in [lead, key.rim()] { check_stroke(path, min_lead_width, glass_shades(key)) }
+}
+
+// The sides of a bare puzzle's panes stand out from the panes themselves, and from the paper.
+pub fn check_panes(bare: Panel) {
+  check_nothing_is_hidden(bare)
+  [paper] = bare.find("", "rect") else panic("a sheet has one piece of paper")
+  [panes] = bare.find("panes", "path") else panic("a bare puzzle has one path of panes")
+  grounds = [paper, panes].map(ground => color(ground.style["fill"]))
+
+  // The rim is painted over the outermost sides.
+  for path in [panes, bare.rim()] { check_stroke(path, min_side_width, grounds) }
 }

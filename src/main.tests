@@ -140,6 +140,14 @@ test "a saved key has a line that can be seen in every pane" with scenarios {
   })
 }
 
+test "a saved puzzle has a grid that can be seen" with scenarios {
+  with_tool(() => {
+    bare = saved_sheet("--seed 7 --show puzzle", "puzzle.svg")
+    legible.check_panes(bare)
+    expect bare.picture().places_of("?").size == Window(:gothic, 10, 15).panes().size
+  })
+}
+
 test "whatever fails, a file holds the old picture or the new one" with scenarios {
   with_tool(() => check_all_or_nothing("{small} --seed 7 --out old.svg"))
 }

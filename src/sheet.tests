@@ -194,7 +194,8 @@ test "what a reader needs can be seen, in any window" (
   seed: u32,
 ) {
   design = made(Window(shape, columns, rows), :easy, seed)
-  key = Panel(draw(design, seed, :key))
+  (bare, key) = (Panel(draw(design, seed, :puzzle)), Panel(draw(design, seed, :key)))
+  legible.check_panes(bare)
   legible.check_lines(key)
 }
 
