@@ -13,6 +13,16 @@ const min_lead_width = 1.0
 // A quarter of a pane. Wider lines would crowd out what's between them.
 const max_line_width = 7.5
 
+// What WCAG asks of small text.
+const min_digit_contrast = 4.5
+
+// This is 6 points, about the smallest type that a magazine prints.
+const min_font_size = 8.0
+
+// A box that holds any bold digit of a usual sans-serif font, as shares of the font's size.
+const digit_width = 0.7
+const digit_height = 0.75
+
 fn color(paint: Str) -> Color {
   colors.parse(if paint == "none" { "transparent" } else { paint }) else panic("not a color")
 }
@@ -118,4 +128,30 @@ pub fn check_panes(bare: Panel) {
 
   // The rim is painted over the outermost sides.
   for path in [panes, bare.rim()] { check_stroke(path, min_side_width, grounds) }
+}
+
+// Each digit on a sheet is large enough to read, lies inside its disc, and stands out from it.
+pub fn check_numbers(page: Panel) {
+  check_nothing_is_hidden(page)
+  marks = page.elements.filter(element => element.layer == "numbers" and element.name != "g")
+  expect not marks.is_empty()
+  for pair in marks.chunks(2) {
+    [disc, digit] = pair else panic("each digit has a disc")
+    expect disc.name == "circle" and digit.name == "text" and digit.origin == disc.origin
+    check_digit(digit, disc)
+  }
+}
+
+fn check_digit(digit: Element, disc: Element) {
+  size = length(digit.style["font-size"])
+  expect size >= min_font_size
+  expect contrast(digit.style["fill"], color(disc.style["fill"])) >= min_digit_contrast
+  expect digit.style["stroke"] == "none" and digit.style["text-anchor"] == "middle"
+
+  // Half of the disc's ring lies inside its radius.
+  room = length(disc.attributes["r"]) - length(disc.style["stroke-width"]) / 2.0
+  baseline = length(digit.attributes.get("y") else "0")
+  for y in [baseline - digit_height * size, baseline] {
+    expect y.hypot(digit_width * size / 2.0) <= room
+  }
 }

@@ -148,6 +148,15 @@ test "a saved puzzle has a grid that can be seen" with scenarios {
   })
 }
 
+test "every number can be read, in a saved puzzle and in its key" with scenarios {
+  with_tool(() => {
+    options = "--shape rose --columns 14 --rows 14 --level hard --seed 7"
+    both = saved_sheet(options, "both.svg")
+    legible.check_numbers(both)
+    expect both.find("numbers", "text").size == 2 * printed_key(options).places_of("01234").size
+  })
+}
+
 test "whatever fails, a file holds the old picture or the new one" with scenarios {
   with_tool(() => check_all_or_nothing("{small} --seed 7 --out old.svg"))
 }

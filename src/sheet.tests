@@ -197,6 +197,7 @@ test "what a reader needs can be seen, in any window" (
   (bare, key) = (Panel(draw(design, seed, :puzzle)), Panel(draw(design, seed, :key)))
   legible.check_panes(bare)
   legible.check_lines(key)
+  for page in [bare, key] { legible.check_numbers(page) }
 }
 
 test "each number is dark on a white disc, which is smaller in the key" {
