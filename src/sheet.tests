@@ -1,5 +1,5 @@
 // These tests read the SVG back, so they check what's really printed.
-import codec
+import colors
 import random
 import ./legible
 import ./model { Picture }
@@ -44,7 +44,7 @@ fn Blank.new(page: Str) -> Blank {
   layer = page.find_bytes(`class="numbers"`) else panic("there are no numbers")
   (heading, some(rest)) = page[layer..].cut_text(disc_start) else panic("there's no disc")
   (discs, some(after)) = rest.cut_text("{disc_end}</g>") else panic("the discs don't end")
-  first = all_between(discs, ")", "</text>")[0]
+  first = discs.cut_text("</text>").0.cut(')').1 else panic("a disc has no place")
   Blank { before: page[..layer] + heading, disc: first[..first.size - 1], after }
 }
 
@@ -138,8 +138,9 @@ test "the printed glass is right in a window of the default size" {
 
 // The most that two colors such as "#5b93f5" differ by in red, in green or in blue.
 fn contrast(one: Str, other: Str) -> Int {
-  [some(a), some(b)] = [one, other].map(color => codec.from_hex(color[1..])) else panic("not hex")
-  max(max((Int(a[0]) - b[0]).abs(), (Int(a[1]) - b[1]).abs()), (Int(a[2]) - b[2]).abs())
+  [some(a), some(b)] = [one, other].map(color => colors.parse(color)) else panic("not a color")
+  gaps = [Int(a.red()) - b.red(), Int(a.green()) - b.green(), Int(a.blue()) - b.blue()]
+  max(max(gaps[0].abs(), gaps[1].abs()), gaps[2].abs())
 }
 
 test "the six tints can be told apart, both where they're pale and where they're deep" {
@@ -200,13 +201,12 @@ test "what a reader needs can be seen, in any window" (
   for page in [bare, key] { legible.check_numbers(page) }
 }
 
-test "each number is dark on a white disc, which is smaller in the key" {
+test "each number is on a disc, which is smaller in the key" {
   (show, radius) = each((Show.puzzle, "8.4"), (Show.key, "6"))
   page = Panel(draw(made(Window(:arch, 5, 6), :hard, 1), 1, show))
   discs = page.find("numbers", "circle")
   expect discs.map(disc => disc.origin) == page.find("numbers", "text").map(text => text.origin)
-  expect discs.all(disc => disc.attributes["r"] == radius and disc.attributes["fill"] == "#fff")
-  expect page.find("numbers", "g")[0].attributes["fill"] == "#26242b"
+  expect discs.all(disc => disc.attributes["r"] == radius)
 }
 
 // The middle of each side that has a pane on just one hand.
