@@ -24,7 +24,7 @@ Give each puzzle a seed of its own. With the same seed, shape and size, the thre
 
 Columns times rows may be at most 10000, whatever the shape, so 100 × 100 and 2 × 5000 are allowed, and 101 × 100 isn't. A side that isn't given counts at its default.
 
-A puzzle for a magazine page takes under a second. Posters take much longer: 5 to 30 seconds for 50 × 50, depending on the machine and the seed, and minutes for 85 × 85.
+A puzzle for a magazine page takes under a second. Posters take much longer, depending on the machine and the seed: 5 to 40 seconds for 50 × 50. The largest, 100 × 100, takes a minute or two if it's easy or hard, and about 10 to 20 minutes if it's medium. Nothing is printed until it's done.
 
 It exits with 1 if the window is too small or too narrow for a puzzle of that level, 2 for a wrong option or a window over the limit, and 3 if it can't write the picture.
 
@@ -63,4 +63,4 @@ The proofs stop before the SVG is written, and don't say that a run succeeds. Th
 - **The printed puzzle and key** are the ones that were made. Tests read small ones back from the SVG, and solve them again by a separate, exhaustive search. No test renders the SVG.
 - **The printed glass.** Each triangle lies beside its line, separate strips aren't taken for one, and neighbors get colors that are well apart.
 - **The bare puzzle shows nothing else of its answer.** But for its numbers and its seed, its file is the same, byte for byte, as that of another puzzle with the same options. Anyone who has this program can print the key from that seed.
-- **A seed always makes the same puzzle.** The printed numbers and lines are pinned for every shape and level at the default size, for each level at a full page's, and for a few other sizes up to a poster's.
+- **A seed always makes the same puzzle.** The printed numbers and lines are pinned for every shape and level at the default size, for each level at a full page's, and for a few other sizes up to a poster's. slow/largest.sh, which is run by hand, pins three windows at the limit.

@@ -4,7 +4,7 @@
 // list can be indexed by either, and no pane has the number of a corner on the right or the bottom.
 import ./outline { Outline, Shape }
 
-// The most that columns times rows may be. The time to make a puzzle grows with about its square.
+// The most that columns times rows may be. A puzzle's time grows with its square, or faster.
 pub const max_area = 10_000
 
 pub type Length = Int where 1 <= it <= max_area

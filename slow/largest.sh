@@ -1,0 +1,18 @@
+#!/bin/sh
+set -e
+# Makes the largest windows that are allowed, which takes a few minutes. After `stet build`, run:
+#   PROGRAM=tmp/main slow/largest.sh
+
+. "$(dirname "$0")/../test/helpers.sh"
+
+key=$(mktemp)
+trap 'rm -f "$key"' EXIT
+
+# If one of these checksums changes, a seed that's already printed no longer gives its key.
+check() {
+  "$PROGRAM" $1 --seed 1 --show key > "$key"
+  [ "$(checksum "$key")" = "$2" ]
+}
+check '--columns 100 --rows 100 --level hard' '573234253 236514'
+check '--columns 2 --rows 5000 --level medium' '3432166932 344585'
+check '--columns 10000 --rows 1 --level easy' '2880435395 353596'
