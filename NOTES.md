@@ -1,11 +1,7 @@
 # Notes
 
 ## Open questions
-- Does "window-shaped" mean a plain rectangle, or an arch? The program offers both, and makes a pointed arch unless it's told otherwise.
-- Is avoiding a loop enough to make a puzzle hard? SPEC.md only asks for a step beyond counting. The program calls such a puzzle medium, and asks more of a hard one: counting and avoiding loops together must not finish it.
-- Should the puzzle and its key be on one sheet? They are by default, and each can be drawn alone.
-- Should one seed give a different answer at each level? Today it usually gives the same lines at all three, so an easy puzzle's key also answers the hard one of that seed, shape and size. Mixing the level into the seed would stop that, but change puzzles that are already printed (rule 7).
-- Should a bare puzzle show its seed? It does, so that its key can be printed later, but then anyone with the program can print the key. The seed could go to standard error instead.
+None.
 
 ## Rules that must always hold
 1. The key has one diagonal in every pane, and they never form a closed loop.
@@ -16,6 +12,7 @@
 6. In the key, each strip has one tint, and two strips that share a line have different tints.
 7. The same options and seed make the same puzzle, so a key that's printed later still fits.
 8. A window whose columns times rows is over 10000 is refused at once, before any work that grows with its size.
+9. What a reader needs can be seen on the page: the panes and numbers of a puzzle, and the lines of a key. The colors are otherwise free to change.
 
 ## Other rules
 - A puzzle keeps only the numbers that its level's steps need. Medium and hard ones lose their giveaways, such as 0 and 4, first, unless the window is so tiny that 1,000 tries at that miss the level.
