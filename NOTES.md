@@ -13,6 +13,8 @@ None.
 7. The same options and seed make the same puzzle, so a key that's printed later still fits.
 8. A window whose columns times rows is over 10000 is refused at once, before any work that grows with its size.
 9. What a reader needs can be seen on the page: the panes and numbers of a puzzle, and the lines of a key. The colors are otherwise free to change.
+10. Every step follows, for the reason that it gives, from the numbers and the earlier lines. Together the steps draw each line of the key exactly once.
+11. A hint shows nothing of later steps, and all of it can be read, even in black and white.
 
 ## Other rules
 - A puzzle keeps only the numbers that its level's steps need. Medium and hard ones lose their giveaways, such as 0 and 4, first, unless the window is so tiny that 1,000 tries at that miss the level.
@@ -21,4 +23,9 @@ None.
 - A window within the limit is refused only if it has no puzzle of the chosen level, and then at once and for every seed. That's a medium or hard window that's one pane wide or tall, and a medium gothic 3 × 2, where no loop fits. An easier puzzle is never passed off instead.
 - A window that's over the limit and also has no room for its level is a wrong option, and exits with 2.
 - A gothic or arched window that's too low for its arch gets a flatter one. A rose is a circle only if its columns and rows are equal, and otherwise has two round ends and straight sides.
+- Of the hard steps on offer, one that needs the fewest rounds of pairing is taken, and of those the first number's in reading order.
+- A hard step is always worded "Panes … give one line". Wherever "Pane B7 slants like pane A7" would hold, there's a step of that other form that rests on fewer pairs.
+- A pair names every number at the ends of its shared side, even if one of them would do.
+- A hint marks the numbers and panes in its step's pairs too. A loop step names neither, so its hint has only its line.
+- A `--step` past the last is only known once the puzzle is made, so it's refused after that, and a window with no room still exits with 1.
 - `--out` replaces its file whole, or leaves it as it was.
