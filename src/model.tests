@@ -61,7 +61,7 @@ pub fn Picture.has_loop(self) -> Bool {
 }
 
 // The panes around a corner, each with the mark that would touch the corner.
-fn Picture.around(self, x: Int, y: Int) -> List<(Int, Int, u8)> {
+pub fn Picture.around(self, x: Int, y: Int) -> List<(Int, Int, u8)> {
   panes: List<(Int, Int, u8)> = [
     (x - 1, y - 1, '\\'),
     (x + 1, y - 1, '/'),
@@ -72,7 +72,7 @@ fn Picture.around(self, x: Int, y: Int) -> List<(Int, Int, u8)> {
 }
 
 // How many more lines the number at this place needs, and how many panes could still give it one.
-fn Picture.missing_and_open(self, x: Int, y: Int) -> (Int, Int) {
+pub fn Picture.missing_and_open(self, x: Int, y: Int) -> (Int, Int) {
   panes = @around(x, y)
   touching = panes.count(((column, row, mark)) => @rows[row][column] == mark)
   open = panes.count(((column, row, _)) => @rows[row][column] == '?')
@@ -191,7 +191,7 @@ fn Picture.ways_around(self, x: Int, y: Int, groups: Groups) -> List<Way> {
   })
 }
 
-fn Picture.with_mark(self, x: Int, y: Int, mark: u8) -> Picture {
+pub fn Picture.with_mark(self, x: Int, y: Int, mark: u8) -> Picture {
   var marked = copy self
   marked.rows[y][x] = mark
   marked

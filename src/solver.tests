@@ -1,6 +1,5 @@
-import random
-import ./board
 import ./model { Picture, picture, picture_of }
+import ./samples { loose_puzzle }
 import ./outline { Shape }
 import ./window { Window }
 
@@ -77,17 +76,6 @@ test "two neighbors slant alike if a chain of such pairs links them" {
 }
 
 type Small = Int where 1 <= it <= 4
-
-// A puzzle with about half of its numbers, which may well have several answers.
-fn loose_puzzle(window: Window, seed: Int) -> Puzzle {
-  var rng = random.new(seed), puzzle = model.unnumbered(window)
-  lines = board.random_lines(window, edit rng)
-  for corner in 0..window.corner_count() {
-    if rng.chance(0.5) { puzzle.numbers[corner] = lines_at(window, lines, corner) }
-  }
-
-  puzzle
-}
 
 test "the easy solver finds just what counting does" (
   shape: Shape,

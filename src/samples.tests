@@ -1,0 +1,17 @@
+// Puzzles for tests to work on.
+import random
+import ./board
+import ./model
+import ./puzzle { Puzzle, lines_at }
+import ./window { Window }
+
+// A puzzle with about half of its numbers, which may well have several answers.
+pub fn loose_puzzle(window: Window, seed: Int) -> Puzzle {
+  var rng = random.new(seed), puzzle = model.unnumbered(window)
+  lines = board.random_lines(window, edit rng)
+  for corner in 0..window.corner_count() {
+    if rng.chance(0.5) { puzzle.numbers[corner] = lines_at(window, lines, corner) }
+  }
+
+  puzzle
+}
