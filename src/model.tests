@@ -127,10 +127,10 @@ pub fn Picture.after_avoiding_loops(self) -> Picture {
 }
 
 // A mark for each of the panes around one corner.
-type Way = Map<(Int, Int), u8>
+pub type Way = Map<(Int, Int), u8>
 
 // Each pane's group. The panes of a group are known to slant alike.
-type Groups = Map<(Int, Int), (Int, Int)>
+pub type Groups = Map<(Int, Int), (Int, Int)>
 
 // Draws every line that the hard level's steps can find. The picture has to have an answer.
 pub fn Picture.after_pairing(self) -> Picture {
@@ -163,13 +163,13 @@ pub fn Picture.after_pairing(self) -> Picture {
   }
 }
 
-fn merged(groups: Groups, one: (Int, Int), other: (Int, Int)) -> Groups {
+pub fn merged(groups: Groups, one: (Int, Int), other: (Int, Int)) -> Groups {
   Map.of_pairs(groups.map((pane, group) => (pane, if group == other { one } else { group })))
 }
 
 // Every way to finish the panes around a corner that fits its number, if it has one, and in which
 // no two neighbors of one group make a V.
-fn Picture.ways_around(self, x: Int, y: Int, groups: Groups) -> List<Way> {
+pub fn Picture.ways_around(self, x: Int, y: Int, groups: Groups) -> List<Way> {
   panes = @around(x, y).filter(((column, row, _)) => @rows[row][column] != ' ')
   var ways: List<Way> = [Map()]
   for (column, row, _) in panes {

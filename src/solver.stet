@@ -1,8 +1,9 @@
 // Solves a puzzle as a reader would: a step at a time, and never by guessing.
-part proofs/solver
+part pairing, proofs/solver
 
 import graph { UnionFind }
 import ./board { Board, is_part_of }
+import ./pair { Pair, Pairing }
 import ./puzzle { Number, Puzzle, ends_are_joined, fills, is_drawn, lines_along, lines_at }
 import ./reader {
   Reason, Skill, Step, can_draw, can_finish, is_stuck, may_take, open_along, open_panes_at,
@@ -241,15 +242,17 @@ fn Solver.pair_up(edit self, corner: Size, quarter: Quarter) {
   b = @puzzle.window.spoke(corner, quarter.clockwise())?.pane else return
   if not @board.is_open(a) { return }
 
-  // If they differed, their lines would make a V, with its point at one end of the side they share.
-  far_end = @puzzle.window.corner_after(corner, quarter)
-  if not @may_make_v(corner, quarter) and not @may_make_v(far_end, quarter.opposite()) {
-    if @alike.union(a, b) { @step_count += 1 }
-  }
-
+  if @no_v_fits(corner, quarter) and @alike.union(a, b) { @step_count += 1 }
   if @board.lines[b] is some(slant) and @alike.find(a) == @alike.find(b) {
     @draw(Diagonal { pane: a, slant }, :slants_alike)
   }
+}
+
+// If the panes in this quarter and the next differed, their lines would make a V, with its point at
+// one end of the side that they share.
+fn Solver.no_v_fits(edit self, corner: Size, quarter: Quarter) -> Bool {
+  far_end = @puzzle.window.corner_after(corner, quarter)
+  not @may_make_v(corner, quarter) and not @may_make_v(far_end, quarter.opposite())
 }
 
 // Whether the numbers let the panes in this quarter and the next both touch the corner. Neither

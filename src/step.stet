@@ -1,7 +1,8 @@
 // One step of a worked puzzle, and its wording.
 import ./names
+import ./pair { Pair, Pairing }
 import ./puzzle { Puzzle }
-import ./window { Diagonal }
+import ./window { Diagonal, Window }
 
 pub table Verdict | words: Literal {
   has_enough      | "has all its lines"
@@ -11,7 +12,8 @@ pub table Verdict | words: Literal {
 // What counting shows about the number at a corner.
 pub data Count { corner: Size, verdict: Verdict }
 
-pub type Reason = counting(Count) | avoiding_loop
+// A hard step counts with a pair that slants alike, and so gives the number exactly one line.
+pub type Reason = counting(Count) | avoiding_loop | hard(Count, Pairing)
 
 // The lines are in their panes' reading order.
 pub data Step { reason: Reason, lines: List<Diagonal> }
@@ -21,9 +23,30 @@ pub fn Step.sentence(self, puzzle: Puzzle) -> Text {
   why = match @reason {
     :counting(count) => "The {number_at(puzzle, count.corner)} {count.verdict.words}"
     :avoiding_loop => "{names.line(window, @lines[0].flipped())} would close a loop"
+    :hard(count, pairing) => "{panes_of(window, pairing.pair)} give one line, "
+      + "so the {number_at(puzzle, count.corner)} {count.verdict.words}"
   }
 
   "{why}: draw {@lines.map(line => names.line(window, line)).join(", ")}."
+}
+
+// A sentence for each pair that the step rests on.
+pub fn Step.grounds(self, puzzle: Puzzle) -> List<Text> {
+  :hard(_, pairing) = @reason else return []
+  pairing.rests_on.map(pair => {
+    numbers = numbered_ends(puzzle, pair).map(corner => "the {number_at(puzzle, corner)}")
+    "{panes_of(puzzle.window, pair)} slant alike: no V fits {numbers.join(" and ")}."
+  })
+}
+
+fn numbered_ends(puzzle: Puzzle, pair: Pair) -> List<Size> {
+  (first, second) = pair.ends(puzzle.window)
+  [first, second].filter(corner => puzzle.numbers[corner] is not none)
+}
+
+fn panes_of(window: Window, pair: Pair) -> Text {
+  (first, second) = pair.panes(window)
+  "Panes {names.corner(window, first)} and {names.corner(window, second)}"
 }
 
 fn number_at(puzzle: Puzzle, corner: Size) -> Text {

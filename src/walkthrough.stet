@@ -1,7 +1,9 @@
 // Works a puzzle for a reader to follow. Unlike the solver, which sweeps on from where it is, this
 // goes back to the top for each step, and takes the simplest kind that it can.
 import ./board { Board }
+import ./pair { Pair }
 import ./puzzle { Puzzle, lines_at }
+import ./solver
 import ./step { Count, Step }
 import ./window { Diagonal, Quarter, Slant }
 
@@ -19,7 +21,7 @@ fn work(puzzle: Puzzle) -> List<Step> {
 }
 
 fn next_step(puzzle: Puzzle, edit board: Board) -> Step? {
-  counting_step(puzzle, board) else loop_step(edit board)
+  counting_step(puzzle, board) else loop_step(edit board) else hard_step(puzzle, board)
 }
 
 fn counting_step(puzzle: Puzzle, board: Board) -> Step? {
@@ -65,15 +67,37 @@ fn loop_step(edit board: Board) -> Step? {
   none
 }
 
-// The lines of text for the step with this number.
-pub fn wording(puzzle: Puzzle, number: Int, shown: Step) -> List<Text> {
-  ["{number}. {shown.sentence(puzzle)}"]
+// Only open panes are paired. If a pane slants like one that's drawn, then a number that rules out
+// their V settles it too, with fewer pairs.
+fn hard_step(puzzle: Puzzle, board: Board) -> Step? {
+  var wanted = List<Pair>()
+  for corner in 0..puzzle.numbers.size {
+    for quarter in Quarter.all {
+      pair = Pair { corner, quarter }
+      if settle_with(puzzle, board, pair) is not none { wanted.push(pair) }
+    }
+  }
+
+  pairing = try solver.find_pairing(puzzle, board, wanted)
+  (count, lines) = settle_with(puzzle, board, pairing.pair) else panic("the pair was wanted")
+  Step { reason: :hard(count, pairing), lines }
+}
+
+// The lines that the number at a pair's corner forces, if the pair gives it one line.
+fn settle_with(puzzle: Puzzle, board: Board, pair: Pair) -> (Count, List<Diagonal>)? {
+  number = try puzzle.numbers[pair.corner]
+  if not pair.is_open(board) { return none }
+  (first, second) = pair.panes(board.window)
+  others =
+    open_spokes(board, pair.corner).filter(spoke => spoke.pane != first and spoke.pane != second)
+  settle(pair.corner, number - lines_at(board.window, board.lines, pair.corner) - 1, others)
 }
 
 pub fn text(puzzle: Puzzle, steps: [Step]) -> Text {
   var all = ""
   for at, shown in steps {
-    for line in wording(puzzle, at + 1, shown) { all.add("{line}\n") }
+    all.add("{at + 1}. {shown.sentence(puzzle)}\n")
+    for ground in shown.grounds(puzzle) { all.add("  {ground}\n") }
   }
 
   all

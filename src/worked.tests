@@ -1,6 +1,6 @@
 // Follows printed steps on a model's picture, as a test solver would with a pencil, and checks each
 // one against the spec. It calls none of the program's rules or wording.
-import ./model { Picture }
+import ./model { Groups, Picture, merged }
 
 // A column and a row of a Picture.
 pub type Place = (Int, Int)
@@ -81,12 +81,102 @@ pub fn after(now: Picture, sentence: Str) -> Picture {
   drawn
 }
 
+// Two panes, in reading order.
+type Neighbors = (Place, Place)
+
+// The panes that a sentence begins with, as in "Panes A1 and B1 …".
+fn panes_named(sentence: Str) -> Neighbors {
+  ["Panes", first, "and", second, ..] = sentence.words().list() else panic("no panes are named")
+  ((x, y), (next_x, next_y)) = (corner_named(first), corner_named(second))
+  expect (next_x, next_y) == (x + 2, y) or (next_x, next_y) == (x, y + 2)
+  ((x + 1, y + 1), (next_x + 1, next_y + 1))
+}
+
+fn panes_name(panes: Neighbors) -> Text {
+  ((x, y), (next_x, next_y)) = panes
+  "Panes {corner_name(x - 1, y - 1)} and {corner_name(next_x - 1, next_y - 1)}"
+}
+
+// The ends of the side that they share, in reading order.
+fn ends_of(panes: Neighbors) -> List<Place> {
+  (next_x, next_y) = panes.1
+  [(next_x - 1, next_y - 1), (panes.0.0 + 1, panes.0.1 + 1)]
+}
+
+fn no_v_fits(now: Picture, groups: Groups, panes: Neighbors) -> Bool {
+  (first, second) = panes
+  not `\/`.bytes.any(mark => ends_of(panes).all(((x, y)) => {
+    now.ways_around(x, y, groups).any(way => way[first] == mark and way[second] != mark)
+  }))
+}
+
+fn unpaired(now: Picture) -> Groups { Map.of(now.places_of(`?\/`), pane => (pane, pane)) }
+
+// Whether these pairs, taken in any order that works, link the two panes.
+fn can_link(now: Picture, pairs: [Neighbors], panes: Neighbors) -> Bool {
+  var groups = unpaired(now)
+  for _ in pairs {
+    for pair in pairs {
+      if no_v_fits(now, groups, pair) { groups = merged(groups, groups[pair.0], groups[pair.1]) }
+    }
+  }
+
+  groups[panes.0] == groups[panes.1]
+}
+
+fn check_hard_step(now: Picture, sentence: Str, grounds: [Text]) {
+  // Each pair follows from those above it, and names the numbers at the ends of its side.
+  pairs = grounds.map(ground => panes_named(ground))
+  var groups = unpaired(now)
+  for at, pair in pairs {
+    numbers = ends_of(pair)
+      .filter(((x, y)) => now.rows[y][x] != '.')
+      .map(((x, y)) => "the {number_name(now, x, y)}")
+    expect grounds[at] == "  {panes_name(pair)} slant alike: no V fits {numbers.join(" and ")}."
+    expect no_v_fits(now, groups, pair)
+    groups = merged(groups, groups[pair.0], groups[pair.1])
+  }
+
+  // They link the step's two panes, and none of them can be left out.
+  panes = panes_named(sentence)
+  expect groups[panes.0] == groups[panes.1]
+  for at in 0..pairs.size {
+    expect not can_link(now, pairs[..at] + pairs[at + 1..], panes)
+  }
+
+  // Whichever way the two slant, a number at one end of their side then settles the same lines.
+  for mark in `\/`.bytes {
+    expect now.rows[panes.0.1][panes.0.0] == '?' and now.rows[panes.1.1][panes.1.0] == '?'
+    guess = now.with_mark(panes.0.0, panes.0.1, mark).with_mark(panes.1.0, panes.1.1, mark)
+    endings = ends_of(panes)
+      .filter(((x, y)) => now.rows[y][x] != '.')
+      .filter_map(((x, y)) => conclusion(guess, x, y))
+    expect endings.any(ending => sentence == "{panes_name(panes)} give one line, so the {ending}")
+  }
+}
+
+// The lines of each step: its sentence, and then any pairs.
+pub fn split_steps(text: Str) -> List<List<Text>> {
+  var steps = List<List<Text>>()
+  for line in text.lines() {
+    if not line.starts_with(" ") { steps.push([]) }
+    steps[steps.size - 1].push(line)
+  }
+
+  steps
+}
+
 // Checks each step in turn, and returns the picture that they leave.
-pub fn follow(start: Picture, steps: Str) -> Picture {
+pub fn follow(start: Picture, text: Str) -> Picture {
   var now = copy start
-  for at, line in steps.lines() {
-    sentence = line.strip_prefix("{at + 1}. ") else panic("the step has the wrong number")
-    expect simple_step(now) == sentence
+  for at, lines in split_steps(text) {
+    sentence = lines[0].strip_prefix("{at + 1}. ") else panic("the step has the wrong number")
+    if simple_step(now) is some(expected) {
+      expect sentence == expected and lines.size == 1
+    } else {
+      check_hard_step(now, sentence, lines[1..])
+    }
+
     now = after(now, sentence)
   }
 
