@@ -1,26 +1,30 @@
-// The command: reads the options, makes a puzzle, and prints or saves its picture.
+// The command: reads the options, makes a puzzle, and prints or saves its picture or its steps.
 import cli
 import io
 import random
-import ./maker
+import ./maker { Design }
 import ./outline { Shape }
-import ./sheet { Show }
+import ./sheet
 import ./solver { Level }
+import ./walkthrough
 import ./window { Length, Window, max_area }
 
 // A seed that the program picks is short enough to copy from a printed page.
 const picked_seeds = 1_000_000
 
+type Output = both | puzzle | key | steps
+
 // Makes a stained glass puzzle of diagonals, as an SVG picture.
 // Columns times rows may be at most 10000.
+// --show steps gives plain text instead, which works the puzzle a step at a time.
 data Options {
   shape: Shape = :gothic,  // the window's shape
   columns: Length = 10,    // its width in panes
   rows: Length = 15,       // its height in panes
   level: Level = :medium,  // how hard the puzzle is
   seed: u64?,              // repeat the puzzle with this seed in its caption
-  show: Show = :both,      // what to draw
-  out: cli.File?,          // save the picture here instead of printing it
+  show: Output = :both,    // what to show
+  out: cli.File?,          // save it here instead of printing it
 } where columns * rows <= max_area, "columns times rows may be at most 10000"
 
 Options is cli.Cli {
@@ -31,6 +35,16 @@ Options is cli.Cli {
 fn with_size_limit(take e: cli.Error) -> cli.Error {
   if e.reason is not :invalid or (e.name != "--columns" and e.name != "--rows") { return e }
   cli.invalid("diagonals", "{e.name} must be at least 1, and columns times rows at most {max_area}")
+}
+
+fn render(design: Design, seed: u64, options: Options) -> Text {
+  match options.show {
+    :both => sheet.draw(design, seed, :both)
+    :puzzle => sheet.draw(design, seed, :puzzle)
+    :key => sheet.draw(design, seed, :key)
+    :steps => "{sheet.label_of(design, seed)}\n"
+      + walkthrough.text(design.puzzle, walkthrough.steps_of(design))
+  }
 }
 
 fn main() -> u8 {
@@ -45,8 +59,8 @@ fn main() -> u8 {
     )
   }
 
-  picture = sheet.draw(design, seed, options.show)
-  io.save_or_print(options.out?.path(), add => add(picture)) catch e {
+  output = render(design, seed, options)
+  io.save_or_print(options.out?.path(), add => add(output)) catch e {
     return io.report(3, "diagonals: {e}")
   }
 

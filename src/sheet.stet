@@ -7,6 +7,7 @@ import ./maker { Design }
 import ./puzzle { Puzzle }
 import ./solver
 import ./svg { px }
+import ./walkthrough
 import ./window { Window }
 
 pub type Show = both | puzzle | key
@@ -25,10 +26,10 @@ const instructions: List<Text> = [
 pub fn draw(design: Design, seed: u64, show: Show) -> Text {
   // A bare sheet is drawn without the code that draws an answer, or the code that finds one.
   claim if show is :puzzle { glass_art.glass never called and glass_art.lead never called }
-  claim solver.deduce never called
+  claim solver.deduce never called and walkthrough.steps_of never called
 
   window = design.puzzle.window
-  label = "{design.level.name} · {window.shape.name} {window.columns} × {window.rows} · seed {seed}"
+  label = label_of(design, seed)
   width = panel_width(window)
   panels: List<Html> = match show {
     :both => [puzzle_panel(design.puzzle, label), svg.moved(width, 0.0, key_panel(design, label))]
@@ -38,6 +39,12 @@ pub fn draw(design: Design, seed: u64, show: Show) -> Text {
 
   height = F64(window.rows) + 2.0 * margin + caption_height
   svg.document("Diagonals in a Window: {label}", width * F64(panels.size), height, panels)
+}
+
+// The options and the seed that make this design again.
+pub fn label_of(design: Design, seed: u64) -> Text {
+  window = design.puzzle.window
+  "{design.level.name} · {window.shape.name} {window.columns} × {window.rows} · seed {seed}"
 }
 
 // This takes a Puzzle and not a Design, so that it can't give the answer away.

@@ -1,6 +1,7 @@
 // Works a puzzle for a reader to follow. Unlike the solver, which sweeps on from where it is, this
 // goes back to the top for each step, and takes the simplest kind that it can.
 import ./board { Board }
+import ./maker { Design }
 import ./pair { Pair }
 import ./puzzle { Puzzle, lines_at }
 import ./solver
@@ -8,6 +9,16 @@ import ./step { Count, Step }
 import ./window { Diagonal, Quarter, Slant }
 
 const reading_order: List<Quarter> = [:upper_left, :upper_right, :lower_left, :lower_right]
+
+// The steps that fill a design's window.
+pub fn steps_of(design: Design) -> List<Step> {
+  steps = work(design.puzzle)
+  if steps.sum(each => each.lines.size) != design.puzzle.window.panes().size {
+    panic("these steps finish any puzzle that the solver does")
+  }
+
+  steps
+}
 
 // Takes steps until there are none left. It may panic if the puzzle has no answer.
 fn work(puzzle: Puzzle) -> List<Step> {

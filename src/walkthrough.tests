@@ -1,5 +1,5 @@
 import random
-import ./maker { Design }
+import ./maker
 import ./model { picture, picture_of }
 import ./outline { Shape }
 import ./samples { loose_puzzle }
