@@ -45,8 +45,7 @@ pub fn lead(window: Window, lines: [Slant?]) -> Html {
   var path = ""
   for pane, line in lines {
     slant = line else continue
-    (upper, lower) = window.ends(Diagonal { pane, slant })
-    path.add("M{corner_point(window, upper)}L{corner_point(window, lower)}")
+    path.add(grid_art.segment(window, Diagonal { pane, slant }))
   }
 
   """

@@ -2,18 +2,29 @@
 import markup
 import ./puzzle { Puzzle }
 import ./svg { px }
-import ./window { Quarter, Window }
+import ./window { Diagonal, Quarter, Window }
+
+// The radius of a number's disc, on a sheet that a reader works on.
+pub const puzzle_disc = 0.28
 
 pub fn corner_point(window: Window, corner: Int) -> Text {
   (x, y) = window.position(corner)
   svg.point(F64(x), F64(y))
 }
 
-pub fn empty_panes(window: Window) -> Html {
+pub fn segment(window: Window, diagonal: Diagonal) -> Text {
+  (upper, lower) = window.ends(diagonal)
+  "M{corner_point(window, upper)}L{corner_point(window, lower)}"
+}
+
+pub fn squares(window: Window, panes: [Size]) -> Text {
   side = px(1.0)
-  squares = window.panes().map(pane => "M{corner_point(window, pane)}h{side}v{side}h-{side}z")
+  panes.map(pane => "M{corner_point(window, pane)}h{side}v{side}h-{side}z").join("")
+}
+
+pub fn empty_panes(window: Window) -> Html {
   """
-    <path class="panes" fill="#fff" stroke="#b4b0a8" d="{squares.join("")}"/>
+    <path class="panes" fill="#fff" stroke="#b4b0a8" d="{squares(window, window.panes())}"/>
     """
 }
 

@@ -155,3 +155,30 @@ fn check_digit(digit: Element, disc: Element) {
     expect y.hypot(digit_width * size / 2.0) <= room
   }
 }
+
+fn stroke_width(path: Element) -> F64 { length(path.style["stroke-width"]) }
+
+// A hint's lines and marks can be seen. Contrast ignores hue, so this holds in black and white too.
+pub fn check_hint_marks(hint: Panel) {
+  check_panes(hint)
+  check_numbers(hint)
+  [panes, marked, earlier, latest] = [
+    "panes", "marked-panes", "earlier-lines", "new-lines",
+  ].flat_map(layer => hint.find(layer, "path")) else panic("a hint has one path in each layer")
+  grounds = [panes, marked].map(ground => color(ground.style["fill"]))
+  expect contrast(marked.style["fill"], grounds[0]) >= min_line_contrast
+  check_stroke(marked, min_side_width, grounds)
+  for path in [earlier, latest] { check_stroke(path, min_lead_width, grounds) }
+
+  // The step's own lines are much wider than any others, and no paler.
+  expect stroke_width(latest) >= 2.0 * max(stroke_width(earlier), stroke_width(hint.rim()))
+  expect contrast(latest.style["stroke"], grounds[0])
+    >= contrast(earlier.style["stroke"], grounds[0])
+
+  // A ring shows outside its disc, and stops short of the next corner's.
+  disc = hint.find("numbers", "circle")[0]
+  for ring in hint.find("marked-numbers", "circle") {
+    check_stroke(ring, min_lead_width, grounds)
+    expect length(disc.attributes["r"]) + 2.0 <= length(ring.attributes["r"]) <= 14.0
+  }
+}

@@ -75,6 +75,7 @@ fn point(text: Str) -> (F64, F64) {
 
 // The pieces of a path, each without its M.
 pub fn Element.subpaths(self) -> List<Text> {
+  if @attributes["d"].is_empty() { return [] }
   @attributes["d"].trim_prefix("M").split('M').map(piece => copy piece)
 }
 
@@ -103,6 +104,24 @@ fn whole_panes(pixels: F64) -> Int {
   panes
 }
 
+// The place of each pane that a layer has.
+pub fn Panel.squares(self, layer: Str) -> List<(Int, Int)> {
+  @find(layer, "path").flat_map(path => path.subpaths().map(square => {
+    (x, y) = @place(path, square.trim_suffix("h30v30h-30z"))
+    (x + 1, y + 1)
+  }))
+}
+
+// The place and the mark of each diagonal that a layer has.
+pub fn Panel.lines(self, layer: Str) -> List<(Int, Int, u8)> {
+  @find(layer, "path").flat_map(path => path.subpaths().map(line => {
+    ends = line.split('L').map(end => @place(path, end))
+    [(x, y), (far_x, far_y)] = ends else panic("a line has two ends")
+    expect (far_x - x).abs() == 2 and far_y - y == 2
+    ((x + far_x) / 2, y + 1, if far_x > x { u8('\\') } else { u8('/') })
+  }))
+}
+
 // The panes, lines and numbers that a reader sees.
 pub fn Panel.picture(self) -> Picture {
   rim = @rim().subpaths().map(side => @place(@rim(), side.cut('L').0))
@@ -112,21 +131,10 @@ pub fn Panel.picture(self) -> Picture {
     List.filled_by(right + 1, x => if x % 2 == 0 and y % 2 == 0 { u8('.') } else { u8(' ') })
   })
 
-  for path in @find("panes", "path") {
-    for square in path.subpaths() {
-      (x, y) = @place(path, square.trim_suffix("h30v30h-30z"))
-      rows[y + 1][x + 1] = '?'
-    }
-  }
-
-  for path in @find("lead", "path") {
-    for line in path.subpaths() {
-      ends = line.split('L').map(end => @place(path, end))
-      [(x, y), (far_x, far_y)] = ends else panic("a line has two ends")
-      expect (far_x - x).abs() == 2 and far_y - y == 2
-      expect rows[y + 1][(x + far_x) / 2] == ' '
-      rows[y + 1][(x + far_x) / 2] = if far_x > x { '\\' } else { '/' }
-    }
+  for (x, y) in @squares("panes") { rows[y][x] = '?' }
+  for (x, y, mark) in @lines("lead") {
+    expect rows[y][x] == ' '
+    rows[y][x] = mark
   }
 
   for number in @find("numbers", "text") {

@@ -1,8 +1,10 @@
 // Puzzles for tests to work on.
 import random
 import ./board
+import ./maker { Design }
 import ./model
 import ./puzzle { Puzzle, lines_at }
+import ./solver { Level }
 import ./window { Window }
 
 // A puzzle with about half of its numbers, which may well have several answers.
@@ -14,4 +16,9 @@ pub fn loose_puzzle(window: Window, seed: Int) -> Puzzle {
   }
 
   puzzle
+}
+
+pub fn made(window: Window, level: Level, seed: Int) -> Design {
+  var rng = random.new(seed)
+  maker.make(window, level, edit rng)
 }

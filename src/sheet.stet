@@ -1,11 +1,13 @@
-// Lays a design out as an SVG file.
+// Lays a design or a hint out as an SVG file.
 import markup
 import ./frame_art
 import ./glass_art
 import ./grid_art
+import ./hint_art
 import ./maker { Design }
 import ./puzzle { Puzzle }
 import ./solver
+import ./step { Step }
 import ./svg { px }
 import ./walkthrough
 import ./window { Window }
@@ -26,6 +28,7 @@ const instructions: List<Text> = [
 pub fn draw(design: Design, seed: u64, show: Show) -> Text {
   // A bare sheet is drawn without the code that draws an answer, or the code that finds one.
   claim if show is :puzzle { glass_art.glass never called and glass_art.lead never called }
+  claim if show is :puzzle { grid_art.segment never called }
   claim solver.deduce never called and walkthrough.steps_of never called
 
   window = design.puzzle.window
@@ -53,7 +56,7 @@ fn puzzle_panel(puzzle: Puzzle, label: Str) -> Html {
     {frame_art.frame(puzzle.window.outline(), :uncolored)}
     {grid_art.empty_panes(puzzle.window)}
     {grid_art.rim(puzzle.window)}
-    {grid_art.numbers(puzzle, 0.28)}
+    {grid_art.numbers(puzzle, grid_art.puzzle_disc)}
     """
   panel(puzzle.window, picture, "Diagonals in a Window", label, instructions)
 }
@@ -79,14 +82,29 @@ fn panel(window: Window, picture: Html, heading: Str, label: Str, notes: [Text])
     note_lines.push("<text y='{px(1.9 + 0.55 * F64(row))}'>{note}</text>\n")
   }
 
-  caption: Html = """
-    <text y="{px(0.3)}" font-family="Georgia, serif" font-size="24" fill="#26242b">{heading}</text>
-    <text y="{px(1.05)}" font-size="12" fill="#6b675f">{label}</text>
-    <g font-size="13" fill="#26242b">{note_lines}</g>
-    """
   middle = panel_width(window) / 2.0
   """
     {svg.moved(middle - F64(window.columns) / 2.0, margin, picture)}
-    {svg.moved(middle, F64(window.rows) + 2.0 * margin, caption)}
+    {svg.moved(middle, F64(window.rows) + 2.0 * margin, caption(heading, label, note_lines))}
     """
+}
+
+fn caption(heading: Str, label: Str, notes: [Html]) -> Html {
+  """
+    <text y="{px(0.3)}" font-family="Georgia, serif" font-size="24" fill="#26242b">{heading}</text>
+    <text y="{px(1.05)}" font-size="12" fill="#6b675f">{label}</text>
+    <g font-size="13" fill="#26242b">{notes}</g>
+    """
+}
+
+// The sheet for a step that comes after these earlier ones.
+pub fn hint(puzzle: Puzzle, label: Str, earlier: [Step], shown: Step) -> Text {
+  window = puzzle.window
+  width = max(F64(window.columns) + 2.0 * hint_art.margin, caption_width)
+  caption_top = hint_art.margin + F64(window.rows) + margin
+  picture = hint_art.picture(puzzle, earlier, shown)
+  svg.document("Diagonals in a Window: {label}", width, caption_top + caption_height, [
+    svg.moved((width - F64(window.columns)) / 2.0, hint_art.margin, picture),
+    svg.moved(width / 2.0, caption_top, caption("Hint", label, [])),
+  ])
 }

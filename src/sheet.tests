@@ -1,16 +1,12 @@
 // These tests read the SVG back, so they check what's really printed.
 import colors
-import random
 import ./legible
 import ./model { Picture }
 import ./outline { Shape }
 import ./printed { Element, Panel }
+import ./samples { made }
 import ./solver { Level }
-
-fn made(window: Window, level: Level, seed: Int) -> Design {
-  var rng = random.new(seed)
-  maker.make(window, level, edit rng)
-}
+import ./worked
 
 // Each piece of the text that comes after `start`, up to the next `end`.
 fn all_between(text: Str, start: Str, end: Str) -> List<Text> {
@@ -236,4 +232,86 @@ test "the rim runs round the panes, and the sheet has room for it and the frame"
   ((left, top), (width, height)) = (rim.origin, sheet_size(text))
   expect 60.0 <= left <= width - F64(30 * design.puzzle.window.columns) - 60.0
   expect 60.0 <= top <= height - F64(30 * rows) - 60.0
+}
+
+// The hint for each of a design's steps, with that step's lines of text.
+fn hints_of(design: Design) -> List<(Text, List<Text>)> {
+  steps = walkthrough.steps_of(design)
+  wordings = worked.split_steps(walkthrough.text(design.puzzle, steps))
+  List.filled_by(steps.size, at => {
+    (hint(design.puzzle, label_of(design, 1), steps[..at], steps[at]), copy wordings[at])
+  })
+}
+
+fn with_lines(start: Picture, page: Panel, layer: Str) -> Picture {
+  var drawn = copy start
+  for (x, y, mark) in page.lines(layer) {
+    expect drawn.rows[y][x] == '?'
+    drawn.rows[y][x] = mark
+  }
+
+  drawn
+}
+
+test "a hint has the earlier lines and its own, and marks just what its text names" (
+  shape: Shape,
+  level: Level,
+  seed: u32,
+) {
+  design = made(Window(shape, 5, 5), level, seed)
+  bare = model.picture_of(design.puzzle, [])
+  var before = copy bare
+  for (text, wording) in hints_of(design) {
+    page = Panel(text)
+    after = worked.after(before, wording[0])
+    expect page.picture() == bare
+    expect with_lines(bare, page, "earlier-lines") == before
+    expect with_lines(before, page, "new-lines") == after
+    expect Set.of(page.squares("marked-panes")) == worked.panes_in(wording)
+    expect Set.of(page.find("marked-numbers", "circle").map(ring => page.place(ring, "0,0")))
+      == worked.numbers_in(wording)
+    before = after
+  }
+}
+
+// One layer of a sheet, as it would lie if the window's top left corner were the sheet's.
+fn layer_of(page: Str, layer: Str) -> List<Element> {
+  (left, top) = Panel(page).rim().origin
+  marks(page).filter(element => element.layer == layer).map(element => Element {
+    ..element,
+    origin: (element.origin.0 - left, element.origin.1 - top),
+  })
+}
+
+test "a hint has the bare puzzle's frame, panes and numbers, and its marks can be seen" {
+  design = made(Window(each(Shape.all), 5, 6), :hard, 1)
+  bare = draw(design, 1, :puzzle)
+  for (page, wording) in hints_of(design) {
+    legible.check_hint_marks(Panel(page))
+    for layer in ["frame", "panes", "rim", "numbers"] {
+      expect layer_of(page, layer) == layer_of(bare, layer)
+    }
+
+    // There's no glass, and nothing is painted over the lines but the numbers and their rings.
+    order: List<Text> = [
+      "frame", "columns", "rows", "panes", "marked-panes", "rim", "earlier-lines", "new-lines",
+      "marked-numbers", "numbers",
+    ]
+    is_loop = wording[0].contains("loop")
+    expect layers(page) == order.filter(layer => not (is_loop and layer == "marked-numbers"))
+  }
+}
+
+test "each corner's letters are above it, and its number is to its left" {
+  window = Window(:gothic, 28, 3)
+  page = Panel(hints_of(made(window, :easy, 1))[0].0)
+  (left, top) = page.rim().origin
+  (letters, numbers) = (page.find("columns", "text"), page.find("rows", "text"))
+  expect letters.size == 29 and numbers.size == 4
+  for x, letter in letters {
+    for y, number in numbers {
+      expect (letter.origin.0 - left, number.origin.1 - top) == (F64(30 * x), F64(30 * y))
+      expect worked.corner_named("{letter.text}{number.text}") == (2 * x, 2 * y)
+    }
+  }
 }

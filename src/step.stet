@@ -39,6 +39,28 @@ pub fn Step.grounds(self, puzzle: Puzzle) -> List<Text> {
   })
 }
 
+// The panes that its sentence and its grounds name, once each.
+pub fn Step.named_panes(self, window: Window) -> List<Size> {
+  :hard(_, pairing) = @reason else return []
+  var panes = Set<Size>()
+  for pair in [pairing.pair] + pairing.rests_on {
+    (first, second) = pair.panes(window)
+    panes.extend([first, second])
+  }
+
+  panes.keys()
+}
+
+// The corners of the numbers that they name, once each.
+pub fn Step.named_numbers(self, puzzle: Puzzle) -> List<Size> {
+  match @reason {
+    :counting(count) => [count.corner]
+    :avoiding_loop => []
+    :hard(count, pairing) =>
+      Set.of([count.corner] + pairing.rests_on.flat_map(pair => numbered_ends(puzzle, pair))).keys()
+  }
+}
+
 fn numbered_ends(puzzle: Puzzle, pair: Pair) -> List<Size> {
   (first, second) = pair.ends(puzzle.window)
   [first, second].filter(corner => puzzle.numbers[corner] is not none)

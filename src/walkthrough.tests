@@ -1,16 +1,9 @@
-import random
-import ./maker
 import ./model { picture, picture_of }
 import ./outline { Shape }
-import ./samples { loose_puzzle }
+import ./samples { loose_puzzle, made }
 import ./solver { Level }
 import ./window { Window }
 import ./worked
-
-fn made(window: Window, level: Level, seed: Int) -> Design {
-  var rng = random.new(seed)
-  maker.make(window, level, edit rng)
-}
 
 fn steps_for(puzzle: Puzzle) -> Text { text(puzzle, work(puzzle)) }
 

@@ -155,6 +155,21 @@ fn check_hard_step(now: Picture, sentence: Str, grounds: [Text]) {
   }
 }
 
+// The panes that a step's lines of text name.
+pub fn panes_in(lines: [Text]) -> Set<Place> {
+  Set.of(lines.flat_map(line => {
+    start = line.find_bytes("Panes ") else return List<Place>()
+    (first, second) = panes_named(line[start..])
+    [first, second]
+  }))
+}
+
+// The corners of the numbers that they name.
+pub fn numbers_in(lines: [Text]) -> Set<Place> {
+  pieces = lines.join(" ").split_text(" at ").map(piece => copy piece.cut(' ').0.trim_suffix("."))
+  Set.of(pieces[1..].map(name => corner_named(name)))
+}
+
 // The lines of each step: its sentence, and then any pairs.
 pub fn split_steps(text: Str) -> List<List<Text>> {
   var steps = List<List<Text>>()
