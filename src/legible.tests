@@ -182,3 +182,79 @@ pub fn check_hint_marks(hint: Panel) {
     expect length(disc.attributes["r"]) + 2.0 <= length(ring.attributes["r"]) <= 14.0
   }
 }
+
+// The widths of Helvetica's characters, from the space to `z`, in thousandths of the font's size.
+const helvetica: List<Int> = [
+  278, 278, 355, 556, 556, 889, 667, 191, 333, 333, 389, 584, 278, 333, 278, 278, 556, 556, 556,
+  556, 556, 556, 556, 556, 556, 556, 278, 278, 584, 584, 584, 556, 1015, 667, 667, 722, 722, 667,
+  611, 778, 722, 278, 500, 667, 556, 833, 722, 778, 667, 778, 722, 667, 611, 722, 667, 944, 667,
+  667, 611, 278, 278, 278, 469, 556, 333, 556, 556, 500, 556, 556, 278, 556, 556, 222, 222, 500,
+  222, 833, 556, 556, 556, 556, 333, 500, 278, 556, 500, 722, 500, 500, 500,
+]
+
+// A viewer that lacks Helvetica may use a font that's this much wider.
+const wider_font = 1.15
+
+data Area { left: F64, top: F64, right: F64, bottom: F64 }
+
+fn Area.overlaps(self, other: Area) -> Bool {
+  @left < other.right and other.left < @right and @top < other.bottom and other.top < @bottom
+}
+
+fn area_of(words: Element) -> Area {
+  size = length(words.style["font-size"])
+  thousandths = words.text.char_list().sum(letter => helvetica.get(Int(letter) - 32) else 1000)
+  width = wider_font * size * F64(thousandths) / 1000.0
+  left = words.origin.0 - match words.style["text-anchor"] {
+    "start" => 0.0
+    "middle" => width / 2.0
+    else => width
+  }
+
+  baseline = words.origin.1 + length(words.attributes.get("y") else "0")
+  Area { left, top: baseline - 0.8 * size, right: left + width, bottom: baseline + 0.25 * size }
+}
+
+// The frame's arcs are farthest out at their ends.
+fn frame_area(page: Panel) -> Area {
+  stone = page.find("frame", "path")[0]
+  points = stone.attributes["d"]
+    .replace("M", " ")
+    .replace("L", " ")
+    .replace("A", " A")
+    .trim_suffix("z")
+    .words()
+    .filter(word => word.has(',') and not word.starts_with("A"))
+    .map(word => word.split(',').map(length))
+  (xs, ys) = (points.map(at => at[0]).sorted_by(x => x), points.map(at => at[1]).sorted_by(y => y))
+  (x, y) = stone.origin
+  Area { left: x + xs[0], top: y + ys[0], right: x + xs[xs.size - 1], bottom: y + ys[ys.size - 1] }
+}
+
+// The corners' names and the caption can be read. They're on the sheet, and clear of the frame and
+// of each other.
+pub fn check_words(page: Panel) {
+  check_nothing_is_hidden(page)
+  [paper] = page.find("", "rect") else panic("a sheet has one piece of paper")
+  sheet = page.elements[0].attributes
+  (width, height) = (length(sheet["width"]), length(sheet["height"]))
+  var areas: List<Area> = [frame_area(page)]
+  for words in page.elements {
+    if words.name != "text" or words.layer == "numbers" { continue }
+    expect length(words.style["font-size"]) >= min_font_size and words.style["stroke"] == "none"
+    expect contrast(words.style["fill"], color(paper.style["fill"])) >= min_digit_contrast
+    areas.push(area_of(words))
+  }
+
+  areas.sort_by(area => if width > height { area.left } else { area.top })
+  for at, area in areas {
+    expect 0.0 <= area.left and area.right <= width and 0.0 <= area.top and area.bottom <= height
+    for other in areas[at + 1..] {
+      if (if width > height { other.left >= area.right } else { other.top >= area.bottom }) {
+        break
+      }
+
+      expect not area.overlaps(other)
+    }
+  }
+}

@@ -1,5 +1,6 @@
 // Lays a design or a hint out as an SVG file.
 import markup
+import unicode/wrapping
 import ./frame_art
 import ./glass_art
 import ./grid_art
@@ -18,12 +19,23 @@ pub type Show = both | puzzle | key
 const margin = 2.6
 const caption_height = 3.6
 const caption_width = 13.0
+const first_note = 1.9
+const line_spacing = 0.55
+const paragraph_gap = 0.2
+
+// A hint's text is cut into lines that fit its caption, even in a wider font than Helvetica.
+const hint_caption_width = 17.0
+const max_line_letters = 64.0
 
 const instructions: List<Text> = [
   "Draw one diagonal in every pane. Each number counts",
   "the lines that touch it, and no lines may close a loop.",
   "Then color the strips between the lines.",
 ]
+
+const about_slanting_alike = "Two neighboring panes make a V if their lines meet at a corner. "
+  + "If no V fits the numbers, they slant alike, and so do two that a chain of such pairs links. "
+  + "Neighbors that slant alike give exactly one line to each end of the side that they share."
 
 pub fn draw(design: Design, seed: u64, show: Show) -> Text {
   // A bare sheet is drawn without the code that draws an answer, or the code that finds one.
@@ -79,7 +91,7 @@ fn panel_width(window: Window) -> F64 { max(F64(window.columns) + 2.0 * margin, 
 fn panel(window: Window, picture: Html, heading: Str, label: Str, notes: [Text]) -> Html {
   var note_lines = List<Html>()
   for row, note in notes {
-    note_lines.push("<text y='{px(1.9 + 0.55 * F64(row))}'>{note}</text>\n")
+    note_lines.push("<text y='{px(first_note + line_spacing * F64(row))}'>{note}</text>\n")
   }
 
   middle = panel_width(window) / 2.0
@@ -100,11 +112,34 @@ fn caption(heading: Str, label: Str, notes: [Html]) -> Html {
 // The sheet for a step that comes after these earlier ones.
 pub fn hint(puzzle: Puzzle, label: Str, earlier: [Step], shown: Step) -> Text {
   window = puzzle.window
-  width = max(F64(window.columns) + 2.0 * hint_art.margin, caption_width)
+  width = max(F64(window.columns) + 2.0 * hint_art.margin, hint_caption_width)
   caption_top = hint_art.margin + F64(window.rows) + margin
+  (notes, caption_bottom) = hint_notes(puzzle, earlier.size + 1, shown)
   picture = hint_art.picture(puzzle, earlier, shown)
-  svg.document("Diagonals in a Window: {label}", width, caption_top + caption_height, [
+  svg.document("Diagonals in a Window: {label}", width, caption_top + caption_bottom, [
     svg.moved((width - F64(window.columns)) / 2.0, hint_art.margin, picture),
-    svg.moved(width / 2.0, caption_top, caption("Hint", label, [])),
+    svg.moved(width / 2.0, caption_top, caption("Hint", label, notes)),
   ])
+}
+
+data Paragraph { text: Text, indent: F64 = 0.0 }
+
+// A step's text, set flush left under the label, and how far down the caption then reaches.
+fn hint_notes(puzzle: Puzzle, number: Int, shown: Step) -> (List<Html>, F64) {
+  var paragraphs = [Paragraph { text: "{number}. {shown.sentence(puzzle)}" }]
+    + shown.grounds(puzzle).map(text => Paragraph { text, indent: 0.5 })
+  if shown.reason is :hard(_, _) { paragraphs.push(Paragraph { text: about_slanting_alike }) }
+
+  var notes = List<Html>(), y = first_note
+  for paragraph in paragraphs {
+    x = 1.0 + paragraph.indent - hint_caption_width / 2.0
+    for line in wrapping.at_spaces(paragraph.text, max_line_letters, word => F64(word.size)) {
+      notes.push(svg.moved(x, y, "<text text-anchor='start'>{line}</text>"))
+      y += line_spacing
+    }
+
+    y += paragraph_gap
+  }
+
+  (notes, y)
 }

@@ -3,9 +3,12 @@ import colors
 import ./legible
 import ./model { Picture }
 import ./outline { Shape }
+import ./pair { Pair, Pairing }
 import ./printed { Element, Panel }
 import ./samples { made }
 import ./solver { Level }
+import ./step { Count }
+import ./window { Diagonal }
 import ./worked
 
 // Each piece of the text that comes after `start`, up to the next `end`.
@@ -234,12 +237,14 @@ test "the rim runs round the panes, and the sheet has room for it and the frame"
   expect 60.0 <= top <= height - F64(30 * rows) - 60.0
 }
 
+const longest_seed: u64 = 18446744073709551615
+
 // The hint for each of a design's steps, with that step's lines of text.
 fn hints_of(design: Design) -> List<(Text, List<Text>)> {
   steps = walkthrough.steps_of(design)
   wordings = worked.split_steps(walkthrough.text(design.puzzle, steps))
   List.filled_by(steps.size, at => {
-    (hint(design.puzzle, label_of(design, 1), steps[..at], steps[at]), copy wordings[at])
+    (hint(design.puzzle, label_of(design, longest_seed), steps[..at], steps[at]), copy wordings[at])
   })
 }
 
@@ -314,4 +319,42 @@ test "each corner's letters are above it, and its number is to its left" {
       expect worked.corner_named("{letter.text}{number.text}") == (2 * x, 2 * y)
     }
   }
+}
+
+test "a hint's caption has its step's whole text, and all its words can be read" (
+  shape: Shape,
+  columns: Modest,
+  level: Level,
+  seed: u32,
+) {
+  design = made(Window(shape, if level is :easy { columns } else { columns + 1 }, 5), level, seed)
+  for (text, wording) in hints_of(design) {
+    page = Panel(text)
+    legible.check_words(page)
+    caption = page.find("", "text").map(line => copy line.text)
+    expect caption[0] == "Hint" and caption[1] == label_of(design, longest_seed)
+    explanation = if wording.size > 1 { " {about_slanting_alike}" } else { "" }
+    expect caption[2..].join(" ") == wording.map(line => copy line.trim()).join(" ") + explanation
+  }
+}
+
+test "a hint with many pairs fits under the narrowest window, and the names fit the longest" {
+  (columns, rows) = each((2, 5000), (5000, 2), (1, 10_000), (10_000, 1), (700, 14), (100, 100))
+  var puzzle =
+    model.unnumbered(Window(if columns == 100 { :gothic } else { :rectangle }, columns, rows))
+  for edit number in puzzle.numbers { number = 2 }
+
+  // This needn't be a true step. It only has to have long names.
+  pane = puzzle.window.panes().last() else panic("a window has panes")
+  pair = Pair { corner: pane, quarter: if columns == 1 { :upper_right } else { :lower_right } }
+  shown = Step {
+    reason: :hard(
+      Count { corner: pane, verdict: :needs_all },
+      Pairing { pair, rests_on: List.filled(20, pair) },
+    ),
+    lines: List.filled(2, Diagonal { pane, slant: :rising }),
+  }
+
+  label = "medium · rectangle {columns} × {rows} · seed {longest_seed}"
+  legible.check_words(Panel(hint(puzzle, label, [], shown)))
 }
