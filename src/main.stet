@@ -1,4 +1,5 @@
 // The command: reads the options, makes a puzzle, and prints or saves its picture or its steps.
+import big
 import cli
 import io
 import random
@@ -6,17 +7,25 @@ import ./maker { Design }
 import ./outline { Shape }
 import ./sheet
 import ./solver { Level }
+import ./step { Step }
 import ./walkthrough
 import ./window { Length, Window, max_area }
 
 // A seed that the program picks is short enough to copy from a printed page.
 const picked_seeds = 1_000_000
 
-type Output = both | puzzle | key | steps
+type Output = both | puzzle | key | steps | hint
+
+// However large it is, one that's past the last step is told how many steps there are.
+type StepNumber = big.Integer where it.sign() > 0, "must be at least 1"
+
+type NoSuchStep { step_count: Int }
 
 // Makes a stained glass puzzle of diagonals, as an SVG picture.
 // Columns times rows may be at most 10000.
 // --show steps gives plain text instead, which works the puzzle a step at a time.
+// --show hint draws one of those steps. By default it's where readers stick: step 1 if easy,
+// the first loop step if medium, and the first hard step if hard.
 data Options {
   shape: Shape = :gothic,  // the window's shape
   columns: Length = 10,    // its width in panes
@@ -24,11 +33,14 @@ data Options {
   level: Level = :medium,  // how hard the puzzle is
   seed: u64?,              // repeat the puzzle with this seed in its caption
   show: Output = :both,    // what to show
+  step: StepNumber?,       // the step that a hint draws, from 1
   out: cli.File?,          // save it here instead of printing it
-} where columns * rows <= max_area, "columns times rows may be at most 10000"
+}
+  where columns * rows <= max_area, "columns times rows may be at most 10000",
+    step is none or show is :hint, "--step needs --show hint"
 
 Options is cli.Cli {
-  shape as "--shape", level as "--level", show as "--show", out as "-o --out"
+  shape as "--shape", level as "--level", show as "--show", step as "--step N", out as "-o --out"
 }
 
 // For a side that's out of range, cli gives only that side's range, or none if it overflows.
@@ -44,7 +56,19 @@ fn render(design: Design, seed: u64, options: Options) -> Text {
     :key => sheet.draw(design, seed, :key)
     :steps => "{sheet.label_of(design, seed)}\n"
       + walkthrough.text(design.puzzle, walkthrough.steps_of(design))
+    :hint => {
+      steps = walkthrough.steps_of(design)
+      at = chosen_step(steps, design.level, options.step)
+      sheet.hint(design.puzzle, sheet.label_of(design, seed), steps[..at], steps[at])
+    }
   }
+}
+
+// Counts from 0.
+fn chosen_step(steps: [Step], level: Level, asked: StepNumber?) -> Int {
+  number = asked else return walkthrough.sticking_point(steps, level)
+  if number.to_int() is some(small) and small <= steps.size { return small - 1 }
+  fail NoSuchStep { step_count: steps.size }
 }
 
 fn main() -> u8 {
@@ -59,7 +83,13 @@ fn main() -> u8 {
     )
   }
 
-  output = render(design, seed, options)
+  output = render(design, seed, options) catch NoSuchStep { step_count } {
+    return io.report(
+      2,
+      "diagonals: --step may be at most {step_count}, this puzzle's number of steps",
+    )
+  }
+
   io.save_or_print(options.out?.path(), add => add(output)) catch e {
     return io.report(3, "diagonals: {e}")
   }

@@ -370,3 +370,91 @@ test "the printed steps lead from the printed puzzle to the printed key" (
     expect worked.follow(bare.picture(), steps) == printed_key(options)
   })
 }
+
+const twelve_steps = "--columns 5 --rows 5 --seed 7"
+
+// What's under a hint's heading and label.
+fn notes_on(hint: Panel) -> Text {
+  hint.find("", "text")[2..].map(line => copy line.text).join(" ")
+}
+
+test "--step picks the step that a hint draws" with scenarios {
+  with_tool(() => {
+    two = saved_sheet("{twelve_steps} --show hint --step 2", "two.svg")
+    expect two.lines("earlier-lines").size == 3 and two.lines("new-lines").size == 2
+    expect two.find("", "text").map(line => copy line.text) == [
+      "Hint",
+      "medium · gothic 5 × 5 · seed 7",
+      "2. The 2 at B4 has all its lines: draw A4-B5, C4-B5.",
+    ]
+
+    expect run_command("{twelve_steps} --show hint --step 2").stdout == read_file("two.svg")
+    last = saved_sheet("{twelve_steps} --show hint --step 12", "last.svg")
+    expect notes_on(last) == "12. E4-F5 would close a loop: draw F4-E5."
+  })
+}
+
+test "a hint is for the first step of the kind that its level adds" with scenarios {
+  (level, words) = each((Level.easy, "1. "), (Level.medium, " loop"), (Level.hard, " one line"))
+  options = "--level {level.name} --seed {each(7, 8, 9)}"
+  with_tool(() => {
+    steps = worked.split_steps(run_command("{options} --show steps").stdout)[1..]
+    at = steps.find_where(lines => lines[0].contains(words)) else panic("there's no such step")
+    hint = saved_sheet("{options} --show hint", "hint.svg")
+    expect hint == saved_sheet("{options} --show hint --step {at + 1}", "chosen.svg")
+    expect notes_on(hint).starts_with(steps[at].map(line => copy line.trim()).join(" "))
+    expect notes_on(hint).contains("make a V") == (level is :hard)
+    legible.check_hint_marks(hint)
+    legible.check_words(hint)
+  })
+}
+
+fn check_wrong_step(options: Str, message: Str) {
+  for out in ["", " --out old.svg", " --out new.svg"] {
+    refusal = run_command("{options}{out}")
+    expect refusal.exit_code == 2 and refusal.stdout == ""
+    expect refusal.stderr.contains("--step") and refusal.stderr.contains(message)
+  }
+
+  expect read_file("old.svg") == "an earlier picture" and read_file("new.svg") is none
+}
+
+test "a step that's past the last is refused, with the number of steps" with scenarios {
+  with_tool(() => {
+    for number in ["13", "10001", "99999999999999999999"] {
+      check_wrong_step("{twelve_steps} --show hint --step {number}", "at most 12,")
+    }
+  })
+}
+
+test "a step below 1, or without --show hint, is refused" with scenarios {
+  with_tool(() => {
+    for number in ["0", "-1", "-99999999999999999999"] {
+      check_wrong_step("{twelve_steps} --show hint --step {number}", "at least 1")
+    }
+
+    check_wrong_step("{twelve_steps} --show hint --step first", "")
+    for show in ["", "--show both", "--show puzzle", "--show key", "--show steps"] {
+      check_wrong_step("--seed 7 --step 3 {show}", "--show hint")
+    }
+  })
+}
+
+test "the old refusals apply to steps and hints" with scenarios {
+  show = each("--show steps", "--show hint", "--show hint --step 2")
+  with_tool(() => {
+    check_too_large("--columns 101 --rows 100 {show}")
+    expect run_command("--columns 1 --level hard {show}") == run_command("--columns 1 --level hard")
+    expect run_command("{small} {show} --out missing/a") == CommandResult {
+      exit_code: 3,
+      stderr: "diagonals: \"missing/a\": no such file or folder\n",
+    }
+  })
+}
+
+test "the help describes steps and hints" with scenarios {
+  with_tool(() => {
+    help = run_command("--help").stdout
+    expect ["--show steps", "--show hint", "--step N"].all(words => help.contains(words))
+  })
+}

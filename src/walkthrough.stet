@@ -4,7 +4,7 @@ import ./board { Board }
 import ./maker { Design }
 import ./pair { Pair }
 import ./puzzle { Puzzle, lines_at }
-import ./solver
+import ./solver { Level }
 import ./step { Count, Step }
 import ./window { Diagonal, Quarter, Slant }
 
@@ -18,6 +18,15 @@ pub fn steps_of(design: Design) -> List<Step> {
   }
 
   steps
+}
+
+// The position of the first step of the kind that a level adds, which is where readers stick.
+pub fn sticking_point(steps: [Step], level: Level) -> Int {
+  steps.find_where(each => match each.reason {
+    :counting(_) => level is :easy
+    :avoiding_loop => level is :medium
+    :hard(_, _) => level is :hard
+  }) else panic("a puzzle needs the step that its level adds")
 }
 
 // Takes steps until there are none left. It may panic if the puzzle has no answer.
