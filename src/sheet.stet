@@ -24,8 +24,8 @@ const line_spacing = 0.55
 const paragraph_gap = 0.2
 
 // A hint's text is cut into lines that fit its caption, even in a wider font than Helvetica.
-const hint_caption_width = 17.0
-const max_line_letters = 64.0
+const hint_caption_width = 18.0
+const max_line_letters = 70.0
 
 const instructions: List<Text> = [
   "Draw one diagonal in every pane. Each number counts",
@@ -132,7 +132,7 @@ fn hint_notes(puzzle: Puzzle, number: Int, shown: Step) -> (List<Html>, F64) {
 
   var notes = List<Html>(), y = first_note
   for paragraph in paragraphs {
-    x = 1.0 + paragraph.indent - hint_caption_width / 2.0
+    x = 1.25 + paragraph.indent - hint_caption_width / 2.0
     for line in wrapping.at_spaces(paragraph.text, max_line_letters, word => F64(word.size)) {
       notes.push(svg.moved(x, y, "<text text-anchor='start'>{line}</text>"))
       y += line_spacing
