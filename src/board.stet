@@ -4,8 +4,8 @@ part proofs/board
 import graph { UnionFind }
 import random { Rng }
 import ./puzzle {
-  Move, Route, are_joined, ends_are_joined, fills, follows_line, has_loop, is_drawn, is_loop,
-  is_trail,
+  Move, Puzzle, Route, are_joined, ends_are_joined, fills, follows_line, has_loop, is_drawn,
+  is_loop, is_trail,
 }
 import ./window { Diagonal, Slant, Window }
 
@@ -112,4 +112,11 @@ pub fn fill(window: Window, panes: [Size], wanted: fn(Size) -> Slant) -> List<Sl
 pub spec fn is_part_of(part: [Slant?], whole: [Slant?]) -> Bool {
   part.size == whole.size
     and every pane in 0..part.size { part[pane] is none or part[pane] == whole[pane] }
+}
+
+// The board is for this puzzle, and each of its lines is in every answer.
+pub spec fn Board.is_right_for(self, puzzle: Puzzle) -> Bool {
+  @window == puzzle.window and every answer: List<Slant?> {
+    if puzzle.has_answer(answer) { is_part_of(@lines, answer) }
+  }
 }

@@ -3,6 +3,9 @@ part of solver
 
 // Shows that one of the wanted pairs slants alike, with no pair that it can do without.
 pub fn find_pairing(puzzle: Puzzle, board: Board, wanted: [Pair]) -> Pairing? {
+  proved require board.is_right_for(puzzle)
+  claim if result is some(pairing) { wanted.has(pairing.pair) and pairing.is_true(puzzle) }
+
   Pairing { pair, rests_on } = try pair_from(puzzle, board, open_pairs(board), wanted)
 
   // The last pair of the shortest run that's enough has to be needed. Keep it, and look again at
@@ -36,15 +39,27 @@ fn open_pairs(board: Board) -> List<Pair> {
 // Links each candidate that no V fits, until a wanted pair is linked. A round only relies on the
 // rounds before it, so the pair that's found has a shallow explanation.
 fn pair_from(puzzle: Puzzle, board: Board, candidates: [Pair], wanted: [Pair]) -> Pairing? {
+  proved require board.is_right_for(puzzle)
+  claim if result is some(pairing) { wanted.has(pairing.pair) and pairing.is_true(puzzle) }
+
   var solver = Solver { puzzle, level: :hard, board, alike: UnionFind() }, rests_on = List<Pair>()
   loop {
+    invariant solver.puzzle == puzzle and solver.level is :hard
+    invariant every each in rests_on { each.slants_alike(puzzle) }
+
     var round = List<Pair>()
     for pair in candidates {
+      invariant solver.puzzle == puzzle and solver.level is :hard
+      invariant every each in round { each.slants_alike(puzzle) }
+
       if not solver.links(pair) and solver.no_v_fits(pair.corner, pair.quarter) { round.push(pair) }
     }
 
     if round.is_empty() { return none }
     for pair in round {
+      invariant solver.puzzle == puzzle and solver.level is :hard
+      invariant every each in rests_on { each.slants_alike(puzzle) }
+
       if solver.link(pair) { rests_on.push(pair) }
     }
 
@@ -55,12 +70,17 @@ fn pair_from(puzzle: Puzzle, board: Board, candidates: [Pair], wanted: [Pair]) -
 }
 
 fn Solver.links(edit self, pair: Pair) -> Bool {
+  claim pair.is_in(@puzzle.window)
+  claim if result { pair.slants_alike(@puzzle) }
+
   (first, second) = pair.panes(@puzzle.window)
   @alike.find(first) == @alike.find(second)
 }
 
 // Returns false if a chain already links its panes.
 fn Solver.link(edit self, pair: Pair) -> Bool {
+  proved require @level is :hard and pair.slants_alike(@puzzle)
+
   (first, second) = pair.panes(@puzzle.window)
   @alike.union(first, second)
 }

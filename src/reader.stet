@@ -37,7 +37,7 @@ pub spec fn after_steps(puzzle: Puzzle, skill: Skill, steps: [Step]) -> [Slant?]
   }
 }
 
-spec fn blank(window: Window) -> [Slant?] {
+pub spec fn blank(window: Window) -> [Slant?] {
   claim result.size == window.corner_count() and every line in result { line is none }
 
   no_line: Slant? = none

@@ -251,6 +251,10 @@ fn Solver.pair_up(edit self, corner: Size, quarter: Quarter) {
 // If the panes in this quarter and the next differed, their lines would make a V, with its point at
 // one end of the side that they share.
 fn Solver.no_v_fits(edit self, corner: Size, quarter: Quarter) -> Bool {
+  claim if result and Pair { corner, quarter }.is_in(@puzzle.window) {
+    Pair { corner, quarter }.slants_alike(@puzzle)
+  }
+
   far_end = @puzzle.window.corner_after(corner, quarter)
   not @may_make_v(corner, quarter) and not @may_make_v(far_end, quarter.opposite())
 }

@@ -1,8 +1,9 @@
 // One step of a worked puzzle, and its wording.
 import ./names
 import ./pair { Pair, Pairing }
-import ./puzzle { Puzzle }
-import ./window { Diagonal, Window }
+import ./puzzle { Puzzle, ends_are_joined, lines_at }
+import ./reader { is_open, open_panes_at }
+import ./window { Diagonal, Slant, Window }
 
 pub table Verdict | words: Literal {
   has_enough      | "has all its lines"
@@ -17,6 +18,50 @@ pub type Reason = counting(Count) | avoiding_loop | hard(Count, Pairing)
 
 // The lines are in their panes' reading order.
 pub data Step { reason: Reason, lines: List<Diagonal> }
+
+// The step draws in open panes, once in each, and its reason is true of the lines so far.
+pub spec fn Step.follows(self, puzzle: Puzzle, so_far: [Slant?]) -> Bool {
+  window = puzzle.window
+  @lines.size > 0
+    and (every line in @lines { is_open(window, so_far, line.pane) })
+    and (every j in 0..@lines.size {
+      every i in 0..j { @lines[i].pane < @lines[j].pane }
+    })
+    and match @reason {
+      :counting(count) => count.forces(puzzle, so_far, 0, @lines)
+      :avoiding_loop => @lines.size == 1 and ends_are_joined(window, so_far, @lines[0].flipped())
+      :hard(count, pairing) => pairing.is_true(puzzle)
+        and pairing.pair.corner == count.corner
+        and pairing.pair.is_open_beside(window, so_far, @lines)
+        and count.forces(puzzle, so_far, 1, @lines)
+    }
+}
+
+// The verdict is true, and calls for these lines. Each pair that slants alike gives the number one
+// line from two of its open panes.
+spec fn Count.forces(
+  self,
+  puzzle: Puzzle,
+  so_far: [Slant?],
+  pairs: Int,
+  lines: [Diagonal],
+) -> Bool {
+  window = puzzle.window
+  least = lines_at(window, so_far, @corner) + pairs
+  open = open_panes_at(window, so_far, @corner) - 2 * pairs
+  puzzle.numbers.get(@corner) is some(some(number)) and lines.size == open and match @verdict {
+    :has_enough => number == least
+      and every line in lines { is_spoke(window, @corner, line.flipped()) }
+    :needs_all => number == least + open and every line in lines { is_spoke(window, @corner, line) }
+  }
+}
+
+pub spec fn is_spoke(window: Window, corner: Size, line: Diagonal) -> Bool {
+  window.spoke(corner, :upper_left) == line
+    or window.spoke(corner, :upper_right) == line
+    or window.spoke(corner, :lower_right) == line
+    or window.spoke(corner, :lower_left) == line
+}
 
 pub fn Step.sentence(self, puzzle: Puzzle) -> Text {
   window = puzzle.window

@@ -1,23 +1,49 @@
 // Works a puzzle for a reader to follow. Unlike the solver, which sweeps on from where it is, this
 // goes back to the top for each step, and takes the simplest kind that it can.
-import ./board { Board }
+part proofs/walkthrough
+
+import ./board { Board, is_part_of }
 import ./maker { Design }
 import ./pair { Pair }
-import ./puzzle { Puzzle, lines_at }
+import ./puzzle { Puzzle, is_drawn, lines_at }
+import ./reader { open_panes_at }
 import ./solver { Level }
-import ./step { Count, Step }
-import ./window { Diagonal, Quarter, Slant }
+import ./step { Count, Step, is_spoke }
+import ./window { Diagonal, Quarter, Slant, Window }
 
 const reading_order: List<Quarter> = [:upper_left, :upper_right, :lower_left, :lower_right]
 
 // The steps that fill a design's window.
 pub fn steps_of(design: Design) -> List<Step> {
-  steps = work(design.puzzle)
-  if steps.sum(each => each.lines.size) != design.puzzle.window.panes().size {
-    panic("these steps finish any puzzle that the solver does")
-  }
+  // A step only draws in open panes, so together they draw each line of the key exactly once.
+  claim each_follows(design.puzzle, result)
+  claim drawn_by(design.puzzle.window, result) == design.key
 
+  (steps, lines) = work(design.puzzle)
+  if lines != design.key { panic("these steps finish any puzzle that the solver does") }
   steps
+}
+
+// Each step follows from the numbers and the lines of the steps before it.
+spec fn each_follows(puzzle: Puzzle, steps: [Step]) -> Bool {
+  last = steps.last() else return true
+  earlier = steps[..steps.size - 1]
+  each_follows(puzzle, earlier) and last.follows(puzzle, drawn_by(puzzle.window, earlier))
+}
+
+spec fn drawn_by(window: Window, steps: [Step]) -> [Slant?] {
+  claim result.size == window.corner_count()
+
+  last = steps.last() else return reader.blank(window)
+  with_lines(drawn_by(window, steps[..steps.size - 1]), last.lines)
+}
+
+spec fn with_lines(so_far: [Slant?], lines: [Diagonal]) -> [Slant?] {
+  claim result.size == so_far.size
+
+  last = lines.last() else return so_far
+  before = with_lines(so_far, lines[..lines.size - 1])
+  if last.pane < before.size { before.with_item_at(last.pane, last.slant) } else { before }
 }
 
 // The position of the first step of the kind that a level adds, which is where readers stick.
@@ -29,22 +55,60 @@ pub fn sticking_point(steps: [Step], level: Level) -> Int {
   }) else panic("a puzzle needs the step that its level adds")
 }
 
-// Takes steps until there are none left. It may panic if the puzzle has no answer.
-fn work(puzzle: Puzzle) -> List<Step> {
+// Takes steps until there are none left, and returns them and their lines. It may panic if the
+// puzzle has no answer.
+fn work(puzzle: Puzzle) -> (List<Step>, List<Slant?>) {
+  claim each_follows(puzzle, result.0) and drawn_by(puzzle.window, result.0) == result.1
+
+  // No step is a guess: each line that's drawn is in every answer.
+  claim every answer: List<Slant?> {
+    if puzzle.has_answer(answer) { is_part_of(result.1, answer) }
+  }
+
   var board = Board(puzzle.window), steps = List<Step>()
   while next_step(puzzle, edit board) is some(next) {
-    for line in next.lines { board.draw(line) }
+    invariant board.is_right_for(puzzle)
+    invariant each_follows(puzzle, steps) and drawn_by(puzzle.window, steps) == board.lines
+
+    take_step(puzzle, edit board, next)
     steps.push(next)
   }
 
-  steps
+  (steps, board.lines)
+}
+
+fn take_step(puzzle: Puzzle, edit board: Board, next: Step) {
+  proved require board.is_right_for(puzzle) and next.follows(puzzle, board.lines)
+  claim board.is_right_for(puzzle) and board.lines == with_lines(old board.lines, next.lines)
+
+  prove every answer: List<Slant?> {
+    if puzzle.has_answer(answer) {
+      every line in next.lines { is_drawn(answer, line) }
+    }
+  } by {
+    a_step_that_follows_is_right(puzzle, board.lines, next, answer)
+  }
+
+  for at, line in next.lines {
+    invariant board.is_right_for(puzzle)
+    invariant board.lines == with_lines(old board.lines, next.lines[..at])
+
+    board.draw(line)
+  }
 }
 
 fn next_step(puzzle: Puzzle, edit board: Board) -> Step? {
+  proved require board.is_right_for(puzzle)
+  claim board.window == old board.window and board.lines == old board.lines
+  claim if result is some(found) { found.follows(puzzle, board.lines) }
+
   counting_step(puzzle, board) else loop_step(edit board) else hard_step(puzzle, board)
 }
 
 fn counting_step(puzzle: Puzzle, board: Board) -> Step? {
+  proved require board.window == puzzle.window
+  claim if result is some(found) { found.follows(puzzle, board.lines) }
+
   for corner, number in puzzle.numbers {
     missing = (number else continue) - lines_at(board.window, board.lines, corner)
     (count, lines) = settle(corner, missing, open_spokes(board, corner)) else continue
@@ -74,6 +138,13 @@ fn settle(corner: Size, missing: Int, open: [Diagonal]) -> (Count, List<Diagonal
 }
 
 fn loop_step(edit board: Board) -> Step? {
+  claim board.window == old board.window and board.lines == old board.lines
+  claim every puzzle: Puzzle {
+    if result is some(found) and puzzle.window == board.window {
+      found.follows(puzzle, board.lines)
+    }
+  }
+
   for pane in 0..board.window.corner_count() {
     if not board.is_open(pane) { continue }
     for slant in Slant.all {
@@ -90,6 +161,9 @@ fn loop_step(edit board: Board) -> Step? {
 // Only open panes are paired. If a pane slants like one that's drawn, then a number that rules out
 // their V settles it too, with fewer pairs.
 fn hard_step(puzzle: Puzzle, board: Board) -> Step? {
+  proved require board.is_right_for(puzzle)
+  claim if result is some(found) { found.follows(puzzle, board.lines) }
+
   var wanted = List<Pair>()
   for corner in 0..puzzle.numbers.size {
     for quarter in Quarter.all {

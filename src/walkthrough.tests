@@ -5,7 +5,7 @@ import ./solver { Level }
 import ./window { Window }
 import ./worked
 
-fn steps_for(puzzle: Puzzle) -> Text { text(puzzle, work(puzzle)) }
+fn steps_for(puzzle: Puzzle) -> Text { text(puzzle, work(puzzle).0) }
 
 test "counting comes first, from the top each time, and then a loop" {
   puzzle = picture(`
