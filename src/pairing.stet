@@ -44,12 +44,8 @@ fn pair_from(puzzle: Puzzle, board: Board, candidates: [Pair], wanted: [Pair]) -
 
   var solver = Solver { puzzle, level: :hard, board, alike: UnionFind() }, rests_on = List<Pair>()
   loop {
-    invariant solver.puzzle == puzzle and solver.level is :hard
-    invariant every each in rests_on { each.slants_alike(puzzle) }
-
     var round = List<Pair>()
     for pair in candidates {
-      invariant solver.puzzle == puzzle and solver.level is :hard
       invariant every each in round { each.slants_alike(puzzle) }
 
       if not solver.links(pair) and solver.no_v_fits(pair.corner, pair.quarter) { round.push(pair) }
@@ -57,7 +53,6 @@ fn pair_from(puzzle: Puzzle, board: Board, candidates: [Pair], wanted: [Pair]) -
 
     if round.is_empty() { return none }
     for pair in round {
-      invariant solver.puzzle == puzzle and solver.level is :hard
       invariant every each in rests_on { each.slants_alike(puzzle) }
 
       if solver.link(pair) { rests_on.push(pair) }

@@ -67,7 +67,6 @@ fn work(puzzle: Puzzle) -> (List<Step>, List<Slant?>) {
 
   var board = Board(puzzle.window), steps = List<Step>()
   while next_step(puzzle, edit board) is some(next) {
-    invariant board.is_right_for(puzzle)
     invariant each_follows(puzzle, steps) and drawn_by(puzzle.window, steps) == board.lines
 
     take_step(puzzle, edit board, next)
@@ -89,12 +88,7 @@ fn take_step(puzzle: Puzzle, edit board: Board, next: Step) {
     a_step_that_follows_is_right(puzzle, board.lines, next, answer)
   }
 
-  for at, line in next.lines {
-    invariant board.is_right_for(puzzle)
-    invariant board.lines == with_lines(old board.lines, next.lines[..at])
-
-    board.draw(line)
-  }
+  for line in next.lines { board.draw(line) }
 }
 
 fn next_step(puzzle: Puzzle, edit board: Board) -> Step? {
