@@ -1,6 +1,7 @@
 #!/bin/sh
 set -e
-# Makes the largest windows that are allowed, which takes a few minutes. After `stet build`, run:
+# Makes the largest windows that are allowed, and their steps. That takes about ten minutes.
+# After `stet build`, run:
 #   PROGRAM=tmp/main slow/largest.sh
 
 . "$(dirname "$0")/../test/helpers.sh"
@@ -12,6 +13,9 @@ trap 'rm -f "$key"' EXIT
 check() {
   "$PROGRAM" $1 --seed 1 --show key > "$key"
   [ "$(checksum "$key")" = "$2" ]
+
+  # The steps draw each line of that key once.
+  [ "$("$PROGRAM" $1 --seed 1 --show steps | lines_of_steps)" = "$(lines_in "$key" lead)" ]
 }
 check '--columns 100 --rows 100 --level hard' '573234253 236514'
 check '--columns 2 --rows 5000 --level medium' '3432166932 344585'

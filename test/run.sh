@@ -40,6 +40,15 @@ cmp puzzle.numbers key.numbers
 # If one of these checksums changes, a seed that's already printed no longer gives its key.
 [ "$(checksum key.svg)" = '283982295 36483' ]
 
+# Its steps draw each line of that key once, and so does the hint for the last of them.
+poster='--shape rose --columns 40 --rows 40 --level hard --seed 1'
+"$PROGRAM" $poster --show steps > steps.txt
+"$PROGRAM" $poster --show hint --step "$(grep -c ': draw ' steps.txt)" > hint.svg
+lines_in key.svg lead > key.lines
+[ "$(wc -l < key.lines)" -gt 1000 ]
+lines_of_steps < steps.txt | cmp - key.lines
+lines_in hint.svg 'earlier-lines|new-lines' | cmp - key.lines
+
 # A window that fills a magazine's page.
 check_page() {
   "$PROGRAM" --columns 18 --rows 26 --level "$1" --seed 7 --show key --out page.svg
