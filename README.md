@@ -1,6 +1,6 @@
 # Diagonals in a Window
 
-Makes stained glass puzzles as SVG. The reader draws one diagonal in every pane, so that each number counts the lines that touch it and no lines close a loop. The key shows the answer, with the strips between the lines tinted like glass.
+Makes stained glass puzzles as SVG. The reader draws one diagonal in every pane, so that each number counts the lines that touch it and no lines close a loop. The key shows the answer, with the strips between the lines tinted like glass. It can also work a puzzle step by step, and draw one step as a hint.
 
 ## Running it
 
@@ -20,13 +20,14 @@ Give each puzzle a seed of its own. With the same seed, shape and size, the thre
 | `--columns`, `--rows` | the size in panes, which print about 8 mm wide | 10 and 15 |
 | `--level` | `easy`, `medium`, `hard` | `medium` |
 | `--seed` | a whole number, 0 or more | a random one |
-| `--show` | `both`, `puzzle`, `key` | `both` |
+| `--show` | `both`, `puzzle`, `key`, `steps`, `hint` | `both` |
+| `--step` | the step that a hint draws, from 1 | where readers stick |
 
 Columns times rows may be at most 10000, whatever the shape, so 100 × 100 and 2 × 5000 are allowed, and 101 × 100 isn't. A side that isn't given counts at its default.
 
-A puzzle for a magazine page takes under a second. Posters take much longer, depending on the machine and the seed: 5 to 40 seconds for 50 × 50. The largest, 100 × 100, takes a minute or two if it's easy or hard, and about 10 to 20 minutes if it's medium. Nothing is printed until it's done.
+A puzzle for a magazine page takes under a second. Posters take much longer, depending on the machine and the seed: 5 to 40 seconds for 50 × 50. The largest, 100 × 100, takes a minute or two if it's easy or hard, and about 10 to 20 minutes if it's medium. Steps or a hint add up to about a tenth. Nothing is printed until it's done.
 
-It exits with 1 if the window is too small or too narrow for a puzzle of that level, 2 for a wrong option or a window over the limit, and 3 if it can't write the picture.
+It exits with 1 if the window is too small or too narrow for a puzzle of that level, 2 for a wrong option or a window over the limit, and 3 if it can't write its output. A `--step` is wrong if it's below 1, past the last step, or given without `--show hint`.
 
 ## Levels
 
@@ -36,32 +37,54 @@ Each level adds a kind of step, and its puzzles need that step at least once.
 - **Medium: avoiding a loop.** If two corners are already connected, a pane between them takes its other diagonal.
 - **Hard: panes that slant alike.** If the numbers don't let two neighboring panes make a V, their lines are parallel. So are those of two neighbors that a chain of such pairs links. Neighbors that slant alike give exactly one line to each end of the side that they share, even before either is drawn.
 
+## Steps and hints
+
+`--show steps` works the puzzle in plain text:
+
+    tmp/main --shape rectangle --columns 3 --rows 3 --level hard --seed 40 --show steps
+
+    hard · rectangle 3 × 3 · seed 40
+    1. Panes A1 and B1 give one line, so the 1 at B2 has all its lines: draw A2-B3, C2-B3.
+      Panes A1 and B1 slant alike: no V fits the 1 at B1 and the 1 at B2.
+    2. The 2 at B3 has all its lines: draw A3-B4, C3-B4.
+    …
+
+Corners are lettered across (A to Z, AA, AB and on) and numbered down, from A1 at the top left of the window's whole rectangle. A pane is named for its top left corner, and a line for its ends, upper first.
+
+Each step is chosen afresh. It counts at the first number, in reading order, that settles an open pane. Failing that, it takes the first pane where a diagonal would close a loop, and failing both, a hard step. Under a hard step are just the pairs that it rests on, each after those that it needs.
+
+`--show hint` draws one step as SVG, with its text in the caption. Earlier lines are thin, and the step's own are heavy. The numbers that it names are ringed, and the panes are shaded. `--step N` picks the step. The default is step 1 if the puzzle is easy, the first loop step if it's medium, and the first hard step if it's hard.
+
 ## What's proved
 
 - The key has one diagonal in every pane, and every number matches the lines of the key that touch it. Each diagonal joins opposite corners of its own pane, so these are the lines and loops of the real grid.
 - Each line that the solver finds is in every answer. So a puzzle that it finishes has no second answer.
 - Of the puzzles that have an answer, the easy solver finishes exactly those that a reader can finish by counting, and the medium solver exactly those that a reader can finish by counting and avoiding loops. The reader may take steps in any order. src/reader.stet defines them, apart from the solver.
 - Each half of a pane is in exactly one strip, and so has one tint. Halves that meet at a pane's side are in the same strip, and two strips that share a line have different tints.
-- Drawing a bare sheet never calls the solver, or the code that draws the glass or the lines.
+- Each step draws only in open panes, and only lines that are in every answer. A counting or a loop step's reason is true of the numbers and the earlier lines. A hard step's count is true too, and the two panes that it names, like each pair under it, slant alike in every answer.
+- Drawing a bare sheet never calls the solver, the code that finds steps, or the code that draws the glass or the lines.
 - No window over the limit is ever laid out, so no puzzle is searched for in one.
 - Whether a window has room for its level doesn't depend on the seed, and is decided before any search. There's always room for an easy puzzle.
 
-These are checked on every run, and it's proved that no puzzle is made without passing:
+These are checked on every run, and it's proved that no puzzle is made, or worked, without passing:
 
 - No line of the key closes a loop.
 - The solver finishes the puzzle, so the key is its only answer.
+- When steps or a hint are asked for, the steps end at the key, so they draw each of its lines exactly once.
 - The puzzle has the level that was asked for. A reader can finish an easy one by counting, and a medium one by counting and avoiding loops. No reader can finish a medium or a hard one by counting alone, or a hard one by counting and avoiding loops.
 
-The proofs stop before the SVG is written, and don't say that a run succeeds. These are only tested:
+The proofs stop before the SVG or the text is written, and don't say that a run succeeds. These are only tested:
 
-- **A puzzle is found.** No run panics, as it would if both of a pane's diagonals closed a loop, a strip had no tint left, or 2,000 tries all missed the level.
+- **A puzzle is found.** No run panics, as it would if both of a pane's diagonals closed a loop, a strip had no tint left, the steps got stuck, or 2,000 tries all missed the level.
 - **A window over the limit is reported** as a wrong option, and one within it isn't.
 - **A window that's refused for lack of room has no puzzle of that level.** Tests try every puzzle in those of up to four panes, and check that windows from 3 × 3 to 40 × 40 have room.
 - **The numbers are thinned** until each one that's left is needed.
 - **The hard step.** It's proved never to be wrong, but not that it's the step described under Levels, so not that a reader can finish a hard puzzle without guessing. Tests compare the hard solver with a separate model of that step.
+- **The choice and the wording of steps.** Tests follow the printed text on a separate model. They check that each step is the one that has to come next, that no V fits each listed pair given those above it, that the pairs link the step's two panes, and that none can be left out.
+- **A hint** has the earlier lines and its own and no others, marks what its text names, and is for the right step. Its lines and marks differ by width and lightness, so they show in black and white. Its words lie on the sheet, clear of the frame and of each other, going by Helvetica's widths and 15% more.
 - **The window** has the right shape, and the rim runs round it.
 - **The printed puzzle and key** are the ones that were made. Tests read small ones back from the SVG, and solve them again by a separate, exhaustive search.
 - **What a reader needs can be seen.** The sides of the panes stand out from the paper, and the key's lines from every shade of its glass, and both are wide enough to print. Each digit is in type of at least 6 points, stands out from its disc, and lies inside it. Tests work this out from the SVG's sizes and colors, and accept any colors with enough contrast. No test renders the SVG.
 - **The printed glass.** Each triangle lies beside its line, separate strips aren't taken for one, and neighbors get colors that are well apart.
 - **The bare puzzle shows nothing else of its answer.** But for its numbers and its seed, its file is the same, byte for byte, as that of another puzzle with the same options. Anyone who has this program can print the key from that seed.
-- **A seed always makes the same puzzle.** The printed numbers and lines are pinned for every shape and level at the default size, for each level at a full page's, and for a few other sizes up to a poster's. slow/largest.sh, which is run by hand, pins three windows at the limit.
+- **A seed always makes the same puzzle.** The printed numbers and lines are pinned for every shape and level at the default size, for each level at a full page's, and for a few other sizes up to a poster's. slow/largest.sh, which is run by hand, pins three windows at the limit, and checks that their steps draw their keys.
