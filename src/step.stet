@@ -56,7 +56,7 @@ spec fn Count.forces(
   }
 }
 
-pub spec fn is_spoke(window: Window, corner: Size, line: Diagonal) -> Bool {
+spec fn is_spoke(window: Window, corner: Size, line: Diagonal) -> Bool {
   window.spoke(corner, :upper_left) == line
     or window.spoke(corner, :upper_right) == line
     or window.spoke(corner, :lower_right) == line

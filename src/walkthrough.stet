@@ -6,9 +6,9 @@ import ./board { Board, is_part_of }
 import ./maker { Design }
 import ./pair { Pair }
 import ./puzzle { Puzzle, is_drawn, lines_at }
-import ./reader { open_panes_at }
+import ./reader
 import ./solver { Level }
-import ./step { Count, Step, is_spoke }
+import ./step { Count, Step }
 import ./window { Diagonal, Quarter, Slant, Window }
 
 const reading_order: List<Quarter> = [:upper_left, :upper_right, :lower_left, :lower_right]
