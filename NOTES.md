@@ -1,7 +1,8 @@
 # Notes
 
 ## Open questions
-None.
+- **Should `--tints` take one or two colors?** Its ticket sets no least number, but rule 6 can't be kept with one color, nor with two in most keys. Rule 6 wins, so just those lists are refused. To allow them, rule 6 would have to give way.
+- **Is a white thread the right look for lines on dark glass?** A tint such as black would hide the key's lines, against rule 9. Such a tint is still used exactly, and the lines get a thread. It could be refused instead.
 
 ## Rules that must always hold
 1. The key has one diagonal in every pane, and they never form a closed loop.
@@ -15,6 +16,9 @@ None.
 9. What a reader needs can be seen on the page: the panes and numbers of a puzzle, and the lines of a key. The colors are otherwise free to change.
 10. Every step follows, for the reason that it gives, from the numbers and the earlier lines. Together the steps draw each line of the key exactly once.
 11. A hint shows nothing of later steps, and all of it can be read, even in black and white.
+12. With `--tints`, the glass shows no color but those listed.
+13. Tints never change a puzzle's numbers or which lines it has, and the same command always gives the same picture.
+14. `--tints` changes nothing but the key. Without it, no picture or list of steps is affected.
 
 ## Other rules
 - A puzzle keeps only the numbers that its level's steps need. Medium and hard ones lose their giveaways, such as 0 and 4, first, unless the window is so tiny that 1,000 tries at that miss the level.
@@ -28,4 +32,8 @@ None.
 - A pair names every number at the ends of its shared side, even if one of them would do.
 - A hint marks the numbers and panes in its step's pairs too. A loop step names neither, so its hint has only its line.
 - A `--step` past the last is only known once the puzzle is made, so it's refused after that, and a window with no room still exits with 1.
+- A color that's listed twice in `--tints`, however it's spelled, is one tint. Both items count toward the limit of 12.
+- The first item of `--tints` that's empty or isn't a color is reported, even if the list is also too long. A space in an item makes it no color.
+- One tint is refused at once. Two are refused only if this puzzle's strips need three, which is known once it's made, so a window with no room still exits with 1. Either is refused whatever `--show` is.
+- If any listed color has a contrast of under 2 to 1 with the lead, all of the key's lines and its rim get a white thread down their middle. They keep their width, so they cover no more of the glass.
 - `--out` replaces its file whole, or leaves it as it was.
