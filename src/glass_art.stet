@@ -1,8 +1,10 @@
 // Draws an answer as stained glass: tinted strips, with lead between them.
 import markup
 import ./grid_art { corner_point }
-import ./strips { Strip, Tint }
+import ./strips { Strip }
 import ./window { Diagonal, Slant, Window }
+
+type Tint = cobalt | amber | ruby | emerald | sky | violet
 
 // Glass is pale where the light comes straight through it, and deeper toward a strip's ends.
 table shades(tint: Tint) -> (Literal, Literal) {
@@ -15,9 +17,10 @@ table shades(tint: Tint) -> (Literal, Literal) {
 }
 
 pub fn glass(window: Window, lines: [Slant?]) -> Html {
+  tinted = strips.tinted(window, lines, Tint.all) catch _ { panic("six tints are enough") }
   """
     <defs>{Tint.all.map(gradient)}</defs>
-    <g class="glass">{strips.tinted(window, lines).map(strip => piece(window, strip))}</g>
+    <g class="glass">{tinted.map(strip => piece(window, strip))}</g>
     """
 }
 
@@ -31,7 +34,7 @@ fn gradient(tint: Tint) -> Html {
 }
 
 // A strip is a single path, so that no seam shows between its triangles.
-fn piece(window: Window, strip: Strip) -> Html {
+fn piece(window: Window, strip: Strip<Tint>) -> Html {
   triangles = strip.halves.map(half => {
     "M{half.corners(window).map(corner => corner_point(window, corner)).join("L")}z"
   })

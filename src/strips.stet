@@ -3,12 +3,16 @@ import graph { UnionFind }
 import ./puzzle { is_drawn }
 import ./window { Diagonal, Slant, Window }
 
-pub type Tint = cobalt | amber | ruby | emerald | sky | violet
+// This many tints are enough for any answer. See `peeling_order`.
+const enough_tints = 3
+
+// With these tints, some two strips that share a line would have the same one.
+pub type TooFewTints {}
 
 // One of the two triangles that a pane's line cuts it into.
 pub data Half { line: Diagonal, is_upper: Bool }
 
-pub data Strip { halves: List<Half>, tint: Tint }
+pub data Strip<Tint> { halves: List<Half>, tint: Tint }
 
 // The triangle's corners, going clockwise.
 pub fn Half.corners(self, window: Window) -> [Int; 3] {
@@ -27,22 +31,33 @@ fn Half.id(self) -> Size {
 
 fn Half.across_line(self) -> Half { Half { line: @line, is_upper: not @is_upper } }
 
-// The lines have to fill the window, and have no loop.
-pub fn tinted(window: Window, lines: [Slant?]) -> List<Strip> {
-  claim covers(window, lines, result.map(strip => strip.halves))
-  claim are_whole(window, result.map(strip => strip.halves))
+// The lines have to fill the window, and have no loop. The choices have to be different.
+pub fn tinted<Tint: Key + Plain>(
+  window: Window,
+  lines: [Slant?],
+  choices: [Tint],
+) -> List<Strip<Tint>> {
+  claim if succeeds { covers(window, lines, result.map(strip => strip.halves)) }
+  claim if succeeds { are_whole(window, result.map(strip => strip.halves)) }
 
   // Two strips that share a line have different tints.
-  claim every i, one in result {
-    every j, other in result {
-      if i != j and share_line(one.halves, other.halves) { one.tint != other.tint }
+  claim if succeeds {
+    every i, one in result {
+      every j, other in result {
+        if i != j and share_line(one.halves, other.halves) { one.tint != other.tint }
+      }
     }
   }
 
+  // Only a list of one or two is ever refused.
+  claim if fails { choices.size < 3 }
+
   strips = find_strips(window, lines)
   neighbors = neighbors_of(strips)
-  var tints = Map<Int, Tint>(), areas = List.filled(Tint.all.size, 0)
-  for strip in tinting_order(neighbors) {
+  is_scarce = choices.size < enough_tints
+  order = if is_scarce { spreading_order(neighbors) } else { peeling_order(neighbors) }
+  var tints = Map<Int, Tint>(), areas = Map.of(choices, tint => (tint, 0))
+  for strip in order {
     invariant every i in 0..strips.size {
       every j in 0..strips.size {
         if i != j and neighbors[i].has(j) and neighbors[j].has(i) and tints.has(i) {
@@ -52,10 +67,11 @@ pub fn tinted(window: Window, lines: [Slant?]) -> List<Strip> {
     }
 
     // Taking the least used tint keeps any one of them from filling the window.
-    free = Tint.all.filter(tint => not neighbors[strip].any(other => tints.get(other) == tint))
-    rarest = free.min_by(tint => areas[Int(tint)]) else panic("at most two neighbors have a tint")
+    free = choices.filter(tint => not neighbors[strip].any(other => tints.get(other) == tint))
+    if free.is_empty() and is_scarce { fail TooFewTints {} }
+    rarest = free.min_by(tint => areas[tint]) else panic("at most two neighbors have a tint")
     tints[strip] = rarest
-    areas[Int(rarest)] += strips[strip].size
+    areas[rarest] += strips[strip].size
   }
 
   List.filled_by(strips.size, strip => Strip { halves: strips[strip], tint: tints[strip] })
@@ -145,7 +161,7 @@ fn neighbors_of(strips: [List<Half>]) -> List<Set<Int>> {
 // An order in which no strip comes after more than two of its neighbors. With no loops, every strip
 // reaches the rim, so their graph is outerplanar, and any part of it has a strip with at most two
 // neighbors. This peels such strips off, and then reverses them.
-fn tinting_order(neighbors: [Set<Int>]) -> List<Int> {
+fn peeling_order(neighbors: [Set<Int>]) -> List<Int> {
   var unpeeled = neighbors.map(others => Int(others.size)), peeled = List<Int>(), next = 0
   for strip, count in unpeeled {
     if count <= 2 { peeled.push(strip) }
@@ -162,6 +178,22 @@ fn tinting_order(neighbors: [Set<Int>]) -> List<Int> {
 
   if peeled.size != neighbors.size { panic("every strip reaches the rim") }
   peeled.reversed()
+}
+
+// An order in which each strip but the first comes after one of its neighbors. With two tints, the
+// first strip's then decides all the others', so if that fails, no other choice would have worked.
+fn spreading_order(neighbors: [Set<Int>]) -> List<Int> {
+  var reached: List<Int> = [0], seen = Set.of(reached), next = 0
+  while next < reached.size {
+    for other in neighbors[reached[next]] {
+      if seen.add(other) { reached.push(other) }
+    }
+
+    next += 1
+  }
+
+  if reached.size != neighbors.size { panic("a window is all in one piece") }
+  reached
 }
 
 // The strips have the two halves of every pane, and nothing else.

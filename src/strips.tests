@@ -2,8 +2,12 @@ import random
 import ./board
 import ./outline { Shape }
 
+fn first_tints(count: Size) -> List<Int> { List.filled_by(count, tint => tint) }
+
 fn strip_sizes(lines: [Slant?]) -> List<Int> {
-  tinted(Window(:rectangle, 2, 2), lines).map(strip => Int(strip.halves.size)).sorted()
+  tinted(Window(:rectangle, 2, 2), lines, first_tints(6))
+    .map(strip => Int(strip.halves.size))
+    .sorted()
 }
 
 test "a cross makes four equal strips" {
@@ -17,9 +21,9 @@ test "parallel lines make stripes" {
 }
 
 // Triangles share a strip across a pane's side, and two strips differ in tint across a line.
-fn check_strips(window: Window, seed: Int) {
+fn check_strips(window: Window, seed: Int, tint_count: Size) {
   var rng = random.new(seed), strips_by_edge = Map<(Int, Int), List<Int>>()
-  strips = tinted(window, board.random_lines(window, edit rng))
+  strips = tinted(window, board.random_lines(window, edit rng), first_tints(tint_count))
   expect strips.sum(strip => strip.halves.size) == 2 * window.panes().size
 
   for at, strip in strips {
@@ -46,17 +50,68 @@ fn check_strips(window: Window, seed: Int) {
 
   // Each strip has two ends, and both are on the rim.
   expect rim_sides == 2 * strips.size
+
+  // Every tint is used, if there are enough strips.
+  expect Set.of(strips.map(strip => strip.tint))
+    == Set.of(first_tints(min(tint_count, strips.size)))
 }
 
 type Modest = Int where 1 <= it <= 20
+type TintCount = Int where 3 <= it <= 12
 
 test "strips are whole, and differ from their neighbors" (
   shape: Shape,
   columns: Modest,
   rows: Modest,
   seed: u32,
+  tint_count: TintCount,
 ) {
-  check_strips(Window(shape, columns, rows), seed)
+  for count in [3, 6, tint_count] { check_strips(Window(shape, columns, rows), seed, count) }
 }
 
-test "a strip may lie on both sides of a line" { check_strips(Window(:rectangle, 3, 9), 3) }
+test "a strip may lie on both sides of a line" { check_strips(Window(:rectangle, 3, 9), 3, 6) }
+
+// Tries every way to give the strips two tints, with a bit for each strip.
+fn two_tints_would_do(strips: [List<Half>]) -> Bool {
+  var strips_by_pane = Map<Int, List<Int>>()
+  for at, halves in strips {
+    for half in halves { strips_by_pane.get_or_insert(half.line.pane, []).push(at) }
+  }
+
+  borders = strips_by_pane.values().filter(beside => beside[0] != beside[1])
+  for bits in 0..(1 << strips.size) {
+    if borders.all(beside => ((bits >> beside[0]) & 1) != ((bits >> beside[1]) & 1)) { return true }
+  }
+
+  false
+}
+
+// Returns whether two tints were enough.
+fn check_scarce_tints(window: Window, seed: Int) -> Bool {
+  var rng = random.new(seed)
+  lines = board.random_lines(window, edit rng)
+  expect tinted(window, lines, first_tints(1)) fails TooFewTints {}
+  if two_tints_would_do(find_strips(window, lines)) {
+    check_strips(window, seed, 2)
+    return true
+  }
+
+  expect tinted(window, lines, first_tints(2)) fails TooFewTints {}
+  false
+}
+
+type Small = Int where 1 <= it <= 6
+
+test "one tint is always refused, and two only if there's no way to use them" (
+  shape: Shape,
+  columns: Small,
+  rows: Small,
+  seed: u32,
+) {
+  _ = check_scarce_tints(Window(shape, columns, rows), seed)
+}
+
+test "two tints are enough for some answers in a window, and not for others" {
+  outcomes = List.filled_by(100, seed => check_scarce_tints(Window(:rectangle, 4, 4), seed))
+  expect outcomes.has(true) and outcomes.has(false)
+}
