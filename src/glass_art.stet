@@ -1,7 +1,8 @@
 // Draws an answer as stained glass: tinted strips, with lead between them.
 import markup
 import ./grid_art { corner_point }
-import ./strips { Strip }
+import ./palette { Palette }
+import ./strips { Half }
 import ./window { Diagonal, Slant, Window }
 
 type Tint = cobalt | amber | ruby | emerald | sky | violet
@@ -16,11 +17,22 @@ table shades(tint: Tint) -> (Literal, Literal) {
   :violet  => ("#cf94ee", "#7433ad")
 }
 
-pub fn glass(window: Window, lines: [Slant?]) -> Html {
+pub fn glass(window: Window, lines: [Slant?], palette: Palette?) -> Html {
+  own = palette else return shaded_glass(window, lines)
+  pieces = strips.tinted(window, lines, own.colors)
+    .map(strip => { piece(window, strip.halves, "#{strip.tint.hex(6)}") })
+
+  """
+    <g class="glass">{pieces}</g>
+    """
+}
+
+fn shaded_glass(window: Window, lines: [Slant?]) -> Html {
   tinted = strips.tinted(window, lines, Tint.all) catch _ { panic("six tints are enough") }
+  pieces = tinted.map(strip => piece(window, strip.halves, "url(#{strip.tint.name})"))
   """
     <defs>{Tint.all.map(gradient)}</defs>
-    <g class="glass">{tinted.map(strip => piece(window, strip))}</g>
+    <g class="glass">{pieces}</g>
     """
 }
 
@@ -34,13 +46,13 @@ fn gradient(tint: Tint) -> Html {
 }
 
 // A strip is a single path, so that no seam shows between its triangles.
-fn piece(window: Window, strip: Strip<Tint>) -> Html {
-  triangles = strip.halves.map(half => {
+fn piece(window: Window, halves: [Half], fill: Str) -> Html {
+  triangles = halves.map(half => {
     "M{half.corners(window).map(corner => corner_point(window, corner)).join("L")}z"
   })
 
   """
-    <path fill="url(#{strip.tint.name})" d="{triangles.join("")}"/>
+    <path fill="{fill}" d="{triangles.join("")}"/>
     """
 }
 

@@ -160,8 +160,9 @@ pub fn Panel.glass(self) -> List<Piece> {
   })
 }
 
-// The colors of the first gradient that a fill such as "url(#ruby)" names.
+// The colors of the first gradient that a fill such as "url(#ruby)" names, or a flat fill's own.
 fn Panel.colors(self, fill: Str) -> List<Text> {
+  if fill.starts_with("#") { return [fill] }
   id = fill.strip_prefix("url(#")?.strip_suffix(")") else panic("the fill isn't a gradient")
   at = @elements.find_where(each => each.attributes.get("id") == id) else panic("no such gradient")
   expect @elements[at].name == "radialGradient"

@@ -6,6 +6,7 @@ import ./glass_art
 import ./grid_art
 import ./hint_art
 import ./maker { Design }
+import ./palette { Palette }
 import ./puzzle { Puzzle }
 import ./solver
 import ./step { Step }
@@ -37,7 +38,8 @@ const about_slanting_alike = "Two neighboring panes make a V if their lines meet
   + "If no V fits the numbers, they slant alike, and so do two that a chain of such pairs links. "
   + "Neighbors that slant alike give exactly one line to each end of the side that they share."
 
-pub fn draw(design: Design, seed: u64, show: Show) -> Text {
+// Without a palette, the key's glass has the usual six tints.
+pub fn draw(design: Design, seed: u64, show: Show, palette: Palette? = none) -> Text {
   // A bare sheet is drawn without the code that draws an answer, or the code that finds one.
   claim if show is :puzzle { glass_art.glass never called and glass_art.lead never called }
   claim if show is :puzzle { grid_art.segment never called }
@@ -47,9 +49,12 @@ pub fn draw(design: Design, seed: u64, show: Show) -> Text {
   label = label_of(design, seed)
   width = panel_width(window)
   panels: List<Html> = match show {
-    :both => [puzzle_panel(design.puzzle, label), svg.moved(width, 0.0, key_panel(design, label))]
+    :both => [
+      puzzle_panel(design.puzzle, label),
+      svg.moved(width, 0.0, key_panel(design, label, palette)),
+    ]
     :puzzle => [puzzle_panel(design.puzzle, label)]
-    :key => [key_panel(design, label)]
+    :key => [key_panel(design, label, palette)]
   }
 
   height = F64(window.rows) + 2.0 * margin + caption_height
@@ -73,11 +78,11 @@ fn puzzle_panel(puzzle: Puzzle, label: Str) -> Html {
   panel(puzzle.window, picture, "Diagonals in a Window", label, instructions)
 }
 
-fn key_panel(design: Design, label: Str) -> Html {
+fn key_panel(design: Design, label: Str, palette: Palette?) -> Html {
   window = design.puzzle.window
   picture: Html = """
     {frame_art.frame(window.outline(), :colored)}
-    {glass_art.glass(window, design.key)}
+    {glass_art.glass(window, design.key, palette)}
     {glass_art.lead(window, design.key)}
     {grid_art.rim(window)}
     {grid_art.numbers(design.puzzle, 0.2)}

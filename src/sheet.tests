@@ -4,6 +4,7 @@ import ./legible
 import ./model { Picture }
 import ./outline { Shape }
 import ./pair { Pair, Pairing }
+import ./palette { Rgb }
 import ./printed { Element, Panel }
 import ./samples { made }
 import ./solver { Level }
@@ -173,6 +174,69 @@ test "a sheet with both is the puzzle's sheet, with the key's to the right of it
   (both, bare, key) = (draw(design, 1, :both), draw(design, 1, :puzzle), draw(design, 1, :key))
   expect marks(both) == marks(bare) + marks(key, sheet_size(bare).0)
   expect sheet_size(both).0 == sheet_size(bare).0 + sheet_size(key).0
+}
+
+fn palette_of(listed: [Rgb]) -> Palette {
+  palette.parse(listed.map(color => color.hex(6)).join(","))
+}
+
+// Three different colors, and up to nine more that may repeat them.
+fn listed_colors(first: Rgb, more: [Rgb]) -> List<Rgb> {
+  [first, first ^ 1, first ^ 0x10_0000] + more.first_items(9)
+}
+
+test "a palette's glass is flat, and has all of its colors that there are strips for" (
+  shape: Shape,
+  columns: Modest,
+  rows: Modest,
+  seed: u32,
+  first: Rgb,
+  more: List<Rgb>,
+) {
+  listed = listed_colors(first, more)
+  page =
+    Panel(draw(made(Window(shape, columns, rows), :easy, seed), seed, :key, palette_of(listed)))
+  check_glass(page)
+  pieces = page.glass()
+  expect pieces.all(piece => piece.colors.size == 1)
+  used = Set.of(pieces.map(piece => colors.parse(piece.colors[0])?.rgba else panic("not a color")))
+  expect used.all(rgba => rgba % 256 == 255 and listed.has(Int(rgba / 256)))
+  expect used.size == min(Set.of(listed).size, pieces.size)
+}
+
+const twelve_colors: List<Rgb> = [
+  0xe6194b, 0x3cb44b, 0xffe119, 0x4363d8, 0xf58231, 0xb565d8, 0x42d4f4, 0xffffff, 0xbfef45,
+  0xfabed4, 0x469990, 0x9a6324,
+]
+
+test "no color of a palette takes over the window" {
+  design = made(Window(each(Shape.all), 10, 15), :easy, each(1, 2, 3))
+  for count in 3..=12 {
+    pieces = Panel(draw(design, 1, :key, palette_of(twelve_colors[..count]))).glass()
+    var areas = Map<Text, Int>()
+    for piece in pieces {
+      areas.get_or_insert(piece.colors[0], 0) += piece.triangles.size
+    }
+
+    // None has more than an even share and an eighth of the window.
+    whole = areas.values().sum()
+    expect areas.size == count and areas.all((_, area) => area <= whole / count + whole / 8)
+  }
+}
+
+fn without_tints(page: Str) -> List<Element> {
+  printed.elements(page)
+    .filter(element => element.name is not "defs" | "radialGradient" | "stop")
+    .filter(element => element.layer != "glass")
+}
+
+test "a palette changes nothing but the glass" {
+  design = made(Window(each(Shape.all), 5, 6), :hard, 1)
+  own = palette_of(twelve_colors)
+  expect draw(design, 1, :puzzle, own) == draw(design, 1, :puzzle)
+  for show in [Show.key, Show.both] {
+    expect without_tints(draw(design, 1, show, own)) == without_tints(draw(design, 1, show))
+  }
 }
 
 fn layers(page: Str) -> List<Text> {
