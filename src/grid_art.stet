@@ -28,8 +28,14 @@ pub fn empty_panes(window: Window) -> Html {
     """
 }
 
-// A heavy line along each side that has a pane on just one hand.
 pub fn rim(window: Window) -> Html {
+  """
+    <path class="rim" fill="none" stroke="#26242b" stroke-width="2.5" d="{rim_path(window)}"/>
+    """
+}
+
+// A line along each side that has a pane on just one hand.
+pub fn rim_path(window: Window) -> Text {
   var sides = ""
   for corner in 0..window.corner_count() {
     for quarter in Quarter.all {
@@ -41,9 +47,7 @@ pub fn rim(window: Window) -> Html {
     }
   }
 
-  """
-    <path class="rim" fill="none" stroke="#26242b" stroke-width="2.5" d="{sides}"/>
-    """
+  sides
 }
 
 // Each number is in a white disc of this radius.

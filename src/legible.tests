@@ -6,6 +6,9 @@ import ./printed { Element, Panel }
 // A line of less contrast is about as faint as light gray on white.
 const min_line_contrast = 1.5
 
+// A thread is thinner than the lead, so it needs more.
+const min_thread_contrast = 4.5
+
 // A hairline will do for a pane's side, but the key's lines lie on busy glass.
 const min_side_width = 0.5
 const min_lead_width = 1.0
@@ -100,23 +103,41 @@ fn check_stroke(path: Element, min_width: F64, grounds: [Color]) {
   }
 }
 
-// Each tint's stops, and the shades on the way from one to the next.
+// Each flat color, each gradient's stops, and the shades on the way from one to the next.
 fn glass_shades(key: Panel) -> List<Color> {
   Set.of(key.glass().map(piece => piece.colors)).keys().flat_map(stops => {
     expect stops.all(stop => color(stop).alpha() == 255)
+    if stops is [flat] { return [color(flat)] }
     [pale, deep] = stops.map(color) else panic("a tint has two stops")
     List.filled_by(17, step => mix(pale, deep, F64(step) / 16.0))
   })
 }
 
-// The lines of a key stand out from all of its glass.
+// The lines of a key stand out from all of its glass, or else have a thread that does.
 pub fn check_lines(key: Panel) {
   check_nothing_is_hidden(key)
   pieces = key.find("glass", "path")
   expect not pieces.is_empty() and pieces.all(piece => piece.style["stroke"] == "none")
 
   [lead] = key.find("lead", "path") else panic("a key has one path of lead")
-  for path in [lead, key.rim()] { check_stroke(path, min_lead_width, glass_shades(key)) }
+  var shades = glass_shades(key)
+  if key.find("thread", "path") is [thread] {
+    check_thread(thread, lead, key.rim())
+    shades.retain(shade => contrast(thread.style["stroke"], shade) < min_thread_contrast)
+  }
+
+  for path in [lead, key.rim()] { check_stroke(path, min_lead_width, shades) }
+}
+
+// A thread runs down the middle of every line and of the rim, and leaves some of each on both
+// sides.
+fn check_thread(thread: Element, lead: Element, rim: Element) {
+  expect thread.subpaths() == lead.subpaths() + rim.subpaths()
+  for path in [lead, rim] {
+    expect thread.origin == path.origin
+    check_stroke(thread, min_lead_width, [color(path.style["stroke"])])
+    expect stroke_width(path) - stroke_width(thread) >= min_lead_width
+  }
 }
 
 // The sides of a bare puzzle's panes stand out from the panes themselves, and from the paper.

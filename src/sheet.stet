@@ -84,7 +84,7 @@ fn key_panel(design: Design, label: Str, palette: Palette?) -> Html {
     {frame_art.frame(window.outline(), :colored)}
     {glass_art.glass(window, design.key, palette)}
     {glass_art.lead(window, design.key)}
-    {grid_art.rim(window)}
+    {grid_art.rim(window)}{glass_art.thread(window, design.key, palette)}
     {grid_art.numbers(design.puzzle, 0.2)}
     """
   panel(window, picture, "Key", label, [])

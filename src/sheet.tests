@@ -197,6 +197,7 @@ test "a palette's glass is flat, and has all of its colors that there are strips
   page =
     Panel(draw(made(Window(shape, columns, rows), :easy, seed), seed, :key, palette_of(listed)))
   check_glass(page)
+  legible.check_lines(page)
   pieces = page.glass()
   expect pieces.all(piece => piece.colors.size == 1)
   used = Set.of(pieces.map(piece => colors.parse(piece.colors[0])?.rgba else panic("not a color")))
@@ -230,12 +231,31 @@ fn without_tints(page: Str) -> List<Element> {
     .filter(element => element.layer != "glass")
 }
 
-test "a palette changes nothing but the glass" {
+test "a palette with no dark color changes nothing but the glass" {
   design = made(Window(each(Shape.all), 5, 6), :hard, 1)
   own = palette_of(twelve_colors)
   expect draw(design, 1, :puzzle, own) == draw(design, 1, :puzzle)
   for show in [Show.key, Show.both] {
     expect without_tints(draw(design, 1, show, own)) == without_tints(draw(design, 1, show))
+  }
+}
+
+test "a dark color adds a thread to the key, and changes nothing else but the glass" {
+  design = made(Window(each(Shape.all), 5, 6), :hard, 1)
+  own = palette_of([0xffffff, 0xf2b705, each(0, 0x26242b, 0x1b2a49, 0x5c0a1e)])
+  expect draw(design, 1, :puzzle, own) == draw(design, 1, :puzzle)
+  marked = without_tints(draw(design, 1, :both, own))
+  expect marked.count(element => element.layer == "thread") == 1
+  expect marked.filter(element => element.layer != "thread")
+    == without_tints(draw(design, 1, :both))
+}
+
+test "the lines can be seen on any shade of gray, or of a pure hue" {
+  design = made(Window(:rectangle, 3, 3), :easy, 1)
+  hue = each(0x010101, 0x010000, 0x000100, 0x000001)
+  for level in 0..=255 {
+    page = Panel(draw(design, 1, :key, palette_of([hue * level, 0xfdf0d5, 0xf2b705])))
+    legible.check_lines(page)
   }
 }
 
@@ -249,6 +269,8 @@ test "nothing is painted over the numbers, and no glass over the lines" {
   design = made(Window(:arch, 5, 6), :hard, 1)
   expect layers(draw(design, 1, :puzzle)) == ["frame", "panes", "rim", "numbers"]
   expect layers(draw(design, 1, :key)) == ["frame", "glass", "lead", "rim", "numbers"]
+  expect layers(draw(design, 1, :key, palette_of([0, 0x808080, 0xffffff])))
+    == ["frame", "glass", "lead", "rim", "thread", "numbers"]
 }
 
 test "what a reader needs can be seen, in any window" (
