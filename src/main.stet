@@ -5,9 +5,11 @@ import io
 import random
 import ./maker { Design }
 import ./outline { Shape }
+import ./palette { Palette }
 import ./sheet
 import ./solver { Level }
 import ./step { Step }
+import ./strips
 import ./walkthrough
 import ./window { Length, Window, max_area }
 
@@ -26,6 +28,9 @@ type NoSuchStep { step_count: Int }
 // --show steps gives plain text instead, which works the puzzle a step at a time.
 // --show hint draws one of those steps. By default it's where readers stick: step 1 if easy,
 // the first loop step if medium, and the first hard step if hard.
+// --tints fills the key's strips flat, in up to 12 colors. Each is six hex digits, with or without
+// a #, as in --tints d9480f,f2b705,6a994e,fdf0d5
+// Strips that share a line differ, so most keys need at least 3 different colors.
 data Options {
   shape: Shape = :gothic,  // the window's shape
   columns: Length = 10,    // its width in panes
@@ -34,13 +39,19 @@ data Options {
   seed: u64?,              // repeat the puzzle with this seed in its caption
   show: Output = :both,    // what to show
   step: StepNumber?,       // the step that a hint draws, from 1
+  tints: Text?,            // the colors of the key's glass, with commas between them
   out: cli.File?,          // save it here instead of printing it
 }
   where columns * rows <= max_area, "columns times rows may be at most 10000",
     step is none or show is :hint, "--step needs --show hint"
 
 Options is cli.Cli {
-  shape as "--shape", level as "--level", show as "--show", step as "--step N", out as "-o --out"
+  shape as "--shape",
+  level as "--level",
+  show as "--show",
+  step as "--step N",
+  tints as "--tints LIST",
+  out as "-o --out"
 }
 
 // For a side that's out of range, cli gives only that side's range, or none if it overflows.
@@ -49,11 +60,16 @@ fn with_size_limit(take e: cli.Error) -> cli.Error {
   cli.invalid("diagonals", "{e.name} must be at least 1, and columns times rows at most {max_area}")
 }
 
-fn render(design: Design, seed: u64, options: Options) -> Text {
+fn render(design: Design, seed: u64, options: Options, tints: Palette?) -> Text {
+  // One set of options serves every page, so colors that don't suit the key are refused for all.
+  if tints is some(own) {
+    _ = strips.tinted(design.puzzle.window, design.key, own.colors)
+  }
+
   match options.show {
-    :both => sheet.draw(design, seed, :both)
+    :both => sheet.draw(design, seed, :both, tints)
     :puzzle => sheet.draw(design, seed, :puzzle)
-    :key => sheet.draw(design, seed, :key)
+    :key => sheet.draw(design, seed, :key, tints)
     :steps => "{sheet.label_of(design, seed)}\n"
       + walkthrough.text(design.puzzle, walkthrough.steps_of(design))
     :hint => {
@@ -73,6 +89,10 @@ fn chosen_step(steps: [Step], level: Level, asked: StepNumber?) -> Int {
 
 fn main() -> u8 {
   options = cli.read<Options>("diagonals") catch e { return cli.report(with_size_limit(e)) }
+  tints = options.tints.map(list => palette.parse(list)) catch e {
+    return cli.report(cli.invalid("diagonals", "--tints: {e}"))
+  }
+
   seed = options.seed else u64(Random.below(picked_seeds))
   var rng = random.new(seed)
   window = Window(options.shape, options.columns, options.rows)
@@ -83,11 +103,13 @@ fn main() -> u8 {
     )
   }
 
-  output = render(design, seed, options) catch NoSuchStep { step_count } {
-    return io.report(
-      2,
-      "diagonals: --step may be at most {step_count}, this puzzle's number of steps",
-    )
+  output = render(design, seed, options, tints) catch e {
+    return io.report(2, match e {
+      NoSuchStep { step_count } =>
+        "diagonals: --step may be at most {step_count}, this puzzle's number of steps"
+      strips.TooFewTints {} =>
+        "diagonals: --tints: strips that share a line differ, so this key needs 3 different colors"
+    })
   }
 
   io.save_or_print(options.out?.path(), add => add(output)) catch e {

@@ -458,3 +458,114 @@ test "the help describes steps and hints" with scenarios {
     expect ["--show steps", "--show hint", "--step N"].all(words => help.contains(words))
   })
 }
+
+const autumn = "d9480f,f2b705,6a994e,fdf0d5"
+
+const twelve_tints =
+  "#E6194B,#3cb44b,FFE119,4363d8,f58231,b565d8,42d4f4,ffffff,bfef45,fabed4,469990,9A6324"
+
+// The glass has each color of this list, and no other.
+fn check_tints(page: Panel, list: Str) {
+  expect Set.of(page.find("glass", "path").map(piece => copy piece.attributes["fill"]))
+    == Set.of(list.split(',').map(item => "#" + item.trim_prefix("#").lower_ascii()))
+}
+
+fn tinted_key(options: Str, list: Str) -> Panel {
+  key = saved_sheet("{options} --show key --tints {list}", "key.svg")
+  check_tints(key, list)
+  legible.check_lines(key)
+  key
+}
+
+test "--tints colors the key's strips, and leaves the bare puzzle beside it alone" with scenarios {
+  with_tool(() => {
+    (tinted, usual) =
+      (saved_sheet("--seed 7 --tints {autumn}", "autumn.svg"), saved_sheet("--seed 7", "usual.svg"))
+    check_tints(tinted, autumn)
+    expect tinted.find("glass", "path").size == 25
+    expect tinted.elements.filter(element => element.layer != "glass") == usual.elements.filter(
+      element => element.layer != "glass" and element.name is not "defs" | "radialGradient" | "stop"
+    )
+    expect run_command("--seed 7 --tints {autumn}").stdout == read_file("autumn.svg")
+    expect tinted_key("--seed 7", autumn).picture() == printed_key("--seed 7")
+  })
+}
+
+test "a key can use twelve tints" with scenarios {
+  with_tool(() => {
+    options = "--shape rose --columns 14 --rows 14 --level hard --seed 7"
+    expect tinted_key(options, twelve_tints).picture() == printed_key(options)
+  })
+}
+
+test "dark tints are used exactly, and the lines can still be seen" with scenarios {
+  list = each("000000,26242b,1b2a49", "000000,ffffff,767676")
+  with_tool(() => {
+    expect tinted_key("--seed 7", list).picture() == printed_key("--seed 7")
+  })
+}
+
+test "--tints changes nothing in a bare puzzle, its steps or a hint" with scenarios {
+  puzzle = each("--seed 7", "--shape rectangle --columns 3 --rows 3 --level easy --seed 1")
+  options = "{puzzle} --show {each("puzzle", "steps", "hint")}"
+  with_tool(() => {
+    usual = run_command(options)
+    expect usual.exit_code == 0
+    for list in [autumn, "000000,26242b,1b2a49"] {
+      expect run_command("{options} --tints {list}") == usual
+    }
+  })
+}
+
+fn check_wrong_tints(options: Str, message: Str) {
+  for show in Output.all {
+    for out in ["", " --out old.svg", " --out new.svg"] {
+      refusal = run_command("{options} --show {show.name}{out}")
+      expect refusal.exit_code == 2 and refusal.stdout == ""
+      expect refusal.stderr.contains("--tints") and refusal.stderr.contains(message)
+    }
+  }
+
+  expect read_file("old.svg") == "an earlier picture" and read_file("new.svg") is none
+}
+
+const wrong_lists: List<(Text, Text)> = [
+  ("d9480f,gold,6a994e,fdf0d5,42d4f4", `"gold"`),
+  ("{autumn},4af", `"4af"`),
+  ("{autumn},", "an item of the list is empty"),
+  ("", "--tints: the list is empty"),
+  ("{twelve_tints},f032e6", "at most 12 colors"),
+  ("d9480f", "one color isn't enough"),
+  ("d9480f,#D9480F,d9480f", "one color isn't enough"),
+]
+
+test "a list that can't be used is a wrong option, whatever is shown" with scenarios {
+  (list, message) = each(wrong_lists)
+  with_tool(() => {
+    check_wrong_tints("--seed 7 --tints={list}", message)
+
+    // That's known before the window is looked at.
+    check_wrong_tints("--columns 1 --level hard --tints={list}", message)
+  })
+}
+
+test "two colors are refused for every page, if the key's strips need three" with scenarios {
+  list = each("d9480f,f2b705", "d9480f,f2b705,#D9480F")
+  with_tool(() => check_wrong_tints("{twelve_steps} --tints {list}", "needs 3 different colors"))
+}
+
+test "two colors are used, if the key's strips allow it" with scenarios {
+  with_tool(() => {
+    options = "--shape rectangle --columns 28 --rows 1 --level easy --seed 2"
+    expect tinted_key(options, "d9480f,f2b705").picture() == printed_key(options)
+    expect run_command("{options} --tints d9480f,f2b705 --show steps")
+      == run_command("{options} --show steps")
+  })
+}
+
+test "the help describes --tints, with an example" with scenarios {
+  with_tool(() => {
+    help = run_command("--help").stdout
+    expect ["--tints LIST", "--tints {autumn}", "12 colors"].all(words => help.contains(words))
+  })
+}

@@ -8,7 +8,7 @@ pub type Rgb = Int where 0 <= it <= 0xffffff
 // Its colors are in the order in which they were listed.
 pub type Palette { pub readonly colors: List<Rgb> }
 
-pub type ListError = empty_list | empty_item | not_a_color(Text) | too_long
+pub type ListError = empty_list | empty_item | not_a_color(Text) | too_long | one_color
 
 ListError is Shown {
   fn text(self) -> LogLine {
@@ -17,6 +17,7 @@ ListError is Shown {
       :empty_item => "an item of the list is empty"
       :not_a_color(item) => "{quoted_line(item)} isn't a color of six hex digits, such as d9480f"
       :too_long => "the list may have at most {max_colors} colors"
+      :one_color => "strips that share a line differ, so one color isn't enough. Give at least 3"
     }
   }
 }
@@ -32,6 +33,9 @@ pub fn parse(list: Str) -> Palette {
   }
 
   if items.size > max_colors { fail ListError.too_long }
+
+  // Every key has two strips that share a line, so there's no need to make the puzzle first.
+  if colors.size == 1 { fail ListError.one_color }
   Palette { colors }
 }
 

@@ -4,7 +4,9 @@ test "a color is six hex digits, in either case, with or without a #" {
 
 test "any color can be listed" (color: Rgb) {
   digits = color.hex(6)
-  expect parse("{each("", "#")}{each(digits, digits.upper_ascii())}").colors == [color]
+  other = color ^ 1
+  expect parse("{each("", "#")}{each(digits, digits.upper_ascii())},{other.hex(6)}").colors
+    == [color, other]
 }
 
 test "a color that's listed twice is kept once, however it's spelled" {
@@ -30,6 +32,10 @@ test "a list may have twelve items and no more, even if some are the same" {
   twelve = List.filled_by(12, color => color.hex(6)).join(",")
   expect parse(twelve).colors.size == 12
   expect parse("{twelve},{each("ffffff", "000000")}") fails ListError.too_long
+}
+
+test "one color isn't enough, however often it's listed" {
+  expect parse(each("d9480f", "d9480f,#D9480F,d9480f")) fails ListError.one_color
 }
 
 test "a message quotes an item, and stays on one line" {
