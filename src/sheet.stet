@@ -42,7 +42,10 @@ const about_slanting_alike = "Two neighboring panes make a V if their lines meet
 pub fn draw(design: Design, seed: u64, show: Show, palette: Palette? = none) -> Text {
   // A bare sheet is drawn without the code that draws an answer, or the code that finds one.
   claim if show is :puzzle { glass_art.glass never called and glass_art.lead never called }
-  claim if show is :puzzle { grid_art.segment never called }
+  claim if show is :puzzle {
+    grid_art.segment never called and glass_art.thread never called
+  }
+
   claim solver.deduce never called and walkthrough.steps_of never called
 
   window = design.puzzle.window

@@ -49,6 +49,21 @@ pub fn tinted<Tint: Key + Plain>(
     }
   }
 
+  // Every tint is one of the choices.
+  claim if succeeds {
+    every strip in result { choices.has(strip.tint) }
+  }
+
+  // Every choice is used, unless there are so few strips that no two have the same one.
+  claim if succeeds {
+    (every tint in choices {
+      any strip in result { strip.tint == tint }
+    })
+      or every i, one in result {
+        every j, other in result { i == j or one.tint != other.tint }
+      }
+  }
+
   // Only a list of one or two is ever refused.
   claim if fails { choices.size < 3 }
 
@@ -57,7 +72,18 @@ pub fn tinted<Tint: Key + Plain>(
   is_scarce = choices.size < enough_tints
   order = if is_scarce { spreading_order(neighbors) } else { peeling_order(neighbors) }
   var tints = Map<Int, Tint>(), areas = Map.of(choices, tint => (tint, 0))
-  for strip in order {
+  for at, strip in order {
+    invariant every i, _ in tints { 0 <= i < strips.size and order[..at].has(i) }
+    invariant every tint in choices { areas.has(tint) and areas[tint] >= 0 }
+    invariant every _, tint in tints { choices.has(tint) and areas[tint] > 0 }
+    invariant every tint in choices {
+      areas[tint] == 0 or any i in 0..strips.size { tints.get(i) == tint }
+    }
+
+    invariant (every tint in choices { areas[tint] > 0 }) or every i, one in tints {
+      every j, other in tints { i == j or one != other }
+    }
+
     invariant every i in 0..strips.size {
       every j in 0..strips.size {
         if i != j and neighbors[i].has(j) and neighbors[j].has(i) and tints.has(i) {
@@ -81,6 +107,7 @@ pub fn tinted<Tint: Key + Plain>(
 pub fn find_strips(window: Window, lines: [Slant?]) -> List<List<Half>> {
   claim covers(window, lines, result)
   claim are_whole(window, result)
+  claim every strip in result { strip.size > 0 }
 
   var joined = UnionFind(), halves = List<Half>()
   panes = window.panes()
@@ -162,13 +189,24 @@ fn neighbors_of(strips: [List<Half>]) -> List<Set<Int>> {
 // reaches the rim, so their graph is outerplanar, and any part of it has a strip with at most two
 // neighbors. This peels such strips off, and then reverses them.
 fn peeling_order(neighbors: [Set<Int>]) -> List<Int> {
+  claim has_no_repeats(result)
+
   var unpeeled = neighbors.map(others => Int(others.size)), peeled = List<Int>(), next = 0
   for strip, count in unpeeled {
+    invariant has_no_repeats(peeled)
+      and every done in peeled { 0 <= done < strip and unpeeled[done] <= 2 }
+
     if count <= 2 { peeled.push(strip) }
   }
 
   while next < peeled.size {
+    invariant has_no_repeats(peeled)
+      and every done in peeled { 0 <= done < unpeeled.size and unpeeled[done] <= 2 }
+
     for other in neighbors[peeled[next]] {
+      invariant has_no_repeats(peeled)
+        and every done in peeled { 0 <= done < unpeeled.size and unpeeled[done] <= 2 }
+
       unpeeled[other] -= 1
       if unpeeled[other] == 2 { peeled.push(other) }
     }
@@ -183,9 +221,15 @@ fn peeling_order(neighbors: [Set<Int>]) -> List<Int> {
 // An order in which each strip but the first comes after one of its neighbors. With two tints, the
 // first strip's then decides all the others', so if that fails, no other choice would have worked.
 fn spreading_order(neighbors: [Set<Int>]) -> List<Int> {
+  claim has_no_repeats(result)
+
   var reached: List<Int> = [0], seen = Set.of(reached), next = 0
   while next < reached.size {
+    invariant has_no_repeats(reached) and every done in reached { seen.has(done) }
+
     for other in neighbors[reached[next]] {
+      invariant has_no_repeats(reached) and every done in reached { seen.has(done) }
+
       if seen.add(other) { reached.push(other) }
     }
 
@@ -194,6 +238,12 @@ fn spreading_order(neighbors: [Set<Int>]) -> List<Int> {
 
   if reached.size != neighbors.size { panic("a window is all in one piece") }
   reached
+}
+
+spec fn has_no_repeats(order: [Int]) -> Bool {
+  every j in 0..order.size {
+    every i in 0..j { order[i] != order[j] }
+  }
 }
 
 // The strips have the two halves of every pane, and nothing else.
