@@ -204,9 +204,6 @@ fn peeling_order(neighbors: [Set<Int>]) -> List<Int> {
       and every done in peeled { 0 <= done < unpeeled.size and unpeeled[done] <= 2 }
 
     for other in neighbors[peeled[next]] {
-      invariant has_no_repeats(peeled)
-        and every done in peeled { 0 <= done < unpeeled.size and unpeeled[done] <= 2 }
-
       unpeeled[other] -= 1
       if unpeeled[other] == 2 { peeled.push(other) }
     }
@@ -228,8 +225,6 @@ fn spreading_order(neighbors: [Set<Int>]) -> List<Int> {
     invariant has_no_repeats(reached) and every done in reached { seen.has(done) }
 
     for other in neighbors[reached[next]] {
-      invariant has_no_repeats(reached) and every done in reached { seen.has(done) }
-
       if seen.add(other) { reached.push(other) }
     }
 
