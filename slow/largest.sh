@@ -1,6 +1,7 @@
 #!/bin/sh
 set -e
-# Makes the largest windows that are allowed, and their steps. That takes about ten minutes.
+# Makes the largest windows that are allowed, their steps, and their keys in three tints.
+# That takes about a quarter of an hour.
 # After `stet build`, run:
 #   PROGRAM=tmp/main slow/largest.sh
 
@@ -16,6 +17,12 @@ check() {
 
   # The steps draw each line of that key once.
   [ "$("$PROGRAM" $1 --seed 1 --show steps | lines_of_steps)" = "$(lines_in "$key" lead)" ]
+
+  # Tints change none of its numbers or lines.
+  tints='#000000,#d9480f,#fdf0d5'
+  "$PROGRAM" $1 --seed 1 --show key --tints "$tints" > "$key"
+  [ "$(checksum "$key")" = "$2" ]
+  [ "$(tints_in "$key")" = "$tints" ]
 }
 check '--columns 100 --rows 100 --level hard' '573234253 236514'
 check '--columns 2 --rows 5000 --level medium' '3432166932 344585'

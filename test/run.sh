@@ -49,6 +49,13 @@ lines_in key.svg lead > key.lines
 lines_of_steps < steps.txt | cmp - key.lines
 lines_in hint.svg 'earlier-lines|new-lines' | cmp - key.lines
 
+# In a magazine's own colors, it has the same numbers and lines. Black gives them a thread.
+tints='#000000,#d9480f,#fdf0d5'
+"$PROGRAM" $poster --show key --tints "$tints" > tinted.svg
+[ "$(checksum tinted.svg)" = "$(checksum key.svg)" ]
+[ "$(tints_in tinted.svg)" = "$tints" ]
+grep -q 'class="thread"' tinted.svg
+
 # A window that fills a magazine's page.
 check_page() {
   "$PROGRAM" --columns 18 --rows 26 --level "$1" --seed 7 --show key --out page.svg
