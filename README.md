@@ -22,12 +22,25 @@ Give each puzzle a seed of its own. With the same seed, shape and size, the thre
 | `--seed` | a whole number, 0 or more | a random one |
 | `--show` | `both`, `puzzle`, `key`, `steps`, `hint` | `both` |
 | `--step` | the step that a hint draws, from 1 | where readers stick |
+| `--tints` | up to 12 colors for the key's glass | the usual six |
 
 Columns times rows may be at most 10000, whatever the shape, so 100 × 100 and 2 × 5000 are allowed, and 101 × 100 isn't. A side that isn't given counts at its default.
 
 A puzzle for a magazine page takes under a second. Posters take much longer, depending on the machine and the seed: 5 to 40 seconds for 50 × 50. The largest, 100 × 100, takes a minute or two if it's easy or hard, and about 10 to 20 minutes if it's medium. Steps or a hint add up to about a tenth. Nothing is printed until it's done.
 
 It exits with 1 if the window is too small or too narrow for a puzzle of that level, 2 for a wrong option or a window over the limit, and 3 if it can't write its output. A `--step` is wrong if it's below 1, past the last step, or given without `--show hint`.
+
+## A magazine's own colors
+
+    tmp/main --seed 7 --tints d9480f,f2b705,6a994e,fdf0d5 --out autumn.svg
+
+`--tints` lists up to 12 colors, with commas between them and no spaces. A color is six hex digits, in either case, with or without a leading `#`. In a shell, put quotes around a list that starts with `#`.
+
+Each of the key's strips is filled flat, in exactly one of those colors. They're all used, if there are enough strips, and they're spread so that none takes over the window. If one is so dark that it would hide the lines, the lines get a white thread down their middle. The option changes nothing in a bare puzzle, its steps or a hint, so one set of options serves every page.
+
+Strips that share a line have different colors, so **give at least three different ones,** which suit any puzzle. One is always refused. Two are refused unless this puzzle's strips allow them, which is rare in any but a tiny or narrow window.
+
+A list that can't be used is a wrong option, whatever `--show` is. So is an empty list or item, an item that isn't a color, or a thirteenth item.
 
 ## Levels
 
@@ -61,6 +74,7 @@ Each step is chosen afresh. It counts at the first number, in reading order, tha
 - Each line that the solver finds is in every answer. So a puzzle that it finishes has no second answer.
 - Of the puzzles that have an answer, the easy solver finishes exactly those that a reader can finish by counting, and the medium solver exactly those that a reader can finish by counting and avoiding loops. The reader may take steps in any order. src/reader.stet defines them, apart from the solver.
 - Each half of a pane is in exactly one strip, and so has one tint. Halves that meet at a pane's side are in the same strip, and two strips that share a line have different tints.
+- Each strip's tint is one of those on offer, the usual six or a palette's. They're all used, unless there are so few strips that no two have the same one. Three or more are never refused as too few.
 - Each step draws only in open panes, and only lines that are in every answer. A counting or a loop step's reason is true of the numbers and the earlier lines. A hard step's count is true too, and the two panes that it names, like each pair under it, slant alike in every answer.
 - Drawing a bare sheet never calls the solver, the code that finds steps, or the code that draws the glass or the lines.
 - No window over the limit is ever laid out, so no puzzle is searched for in one.
@@ -84,7 +98,8 @@ The proofs stop before the SVG or the text is written, and don't say that a run 
 - **A hint** has the earlier lines and its own and no others, marks what its text names, and is for the right step. Its lines and marks differ by width and lightness, so they show in black and white. Its words lie on the sheet, clear of the frame and of each other, going by Helvetica's widths and 15% more.
 - **The window** has the right shape, and the rim runs round it.
 - **The printed puzzle and key** are the ones that were made. Tests read small ones back from the SVG, and solve them again by a separate, exhaustive search.
-- **What a reader needs can be seen.** The sides of the panes stand out from the paper, and the key's lines from every shade of its glass, and both are wide enough to print. Each digit is in type of at least 6 points, stands out from its disc, and lies inside it. Tests work this out from the SVG's sizes and colors, and accept any colors with enough contrast. No test renders the SVG.
-- **The printed glass.** Each triangle lies beside its line, separate strips aren't taken for one, and neighbors get colors that are well apart.
+- **What a reader needs can be seen.** The sides of the panes stand out from the paper, and the key's lines, or their thread, from every shade of its glass, and all are wide enough to print. Each digit is in type of at least 6 points, stands out from its disc, and lies inside it. Tests work this out from the SVG's sizes and colors, and accept any colors with enough contrast. No test renders the SVG.
+- **The printed glass.** Each triangle lies beside its line, separate strips aren't taken for one, and neighbors get different colors. The usual six are well apart.
+- **`--tints`.** The list is read rightly or refused, the printed glass is flat and has just its colors, and none takes over the window. Nothing else on any page changes, but for the thread. Two colors are refused only if no way of using them works, which tests check by trying every way in small windows.
 - **The bare puzzle shows nothing else of its answer.** But for its numbers and its seed, its file is the same, byte for byte, as that of another puzzle with the same options. Anyone who has this program can print the key from that seed.
 - **A seed always makes the same puzzle.** The printed numbers and lines are pinned for every shape and level at the default size, for each level at a full page's, and for a few other sizes up to a poster's. slow/largest.sh, which is run by hand, pins three windows at the limit, and checks that their steps draw their keys.
