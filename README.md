@@ -70,36 +70,38 @@ Each step is chosen afresh. It counts at the first number, in reading order, tha
 
 ## What's proved
 
-- The key has one diagonal in every pane, and every number matches the lines of the key that touch it. Each diagonal joins opposite corners of its own pane, so these are the lines and loops of the real grid.
-- Each line that the solver finds is in every answer. So a puzzle that it finishes has no second answer.
-- Of the puzzles that have an answer, the easy solver finishes exactly those that a reader can finish by counting, and the medium solver exactly those that a reader can finish by counting and avoiding loops. The reader may take steps in any order. src/reader.stet defines them, apart from the solver.
-- Each half of a pane is in exactly one strip, and so has one tint. Halves that meet at a pane's side are in the same strip, and two strips that share a line have different tints.
-- Each strip's tint is one of those on offer, the usual six or a palette's. They're all used, unless there are so few strips that no two have the same one. Three or more are never refused as too few.
-- Each step draws only in open panes, and only lines that are in every answer. A counting or a loop step's reason is true of the numbers and the earlier lines. A hard step's count is true too, and the two panes that it names, like each pair under it, slant alike in every answer.
-- Drawing a bare sheet never calls the solver, the code that finds steps, or the code that draws the glass or the lines.
-- No window over the limit is ever laid out, so no puzzle is searched for in one.
-- Whether a window has room for its level doesn't depend on the seed, and is decided before any search. There's always room for an easy puzzle.
+The proofs are about the puzzle, key and steps that a run works out. They stop before the SVG or the text is written, and don't say that a run succeeds.
 
-These are checked on every run, and it's proved that no puzzle is made, or worked, without passing:
+- **The key** has one diagonal in every pane, and every number matches the lines that touch it.
+- **The solver never guesses.** Each line that it finds is in every answer, so a puzzle that it finishes has no second answer.
+- **The solver judges levels as a reader would.** At the easy level it finishes just the puzzles that a reader can finish by counting, and at medium, by counting and avoiding loops. The reader may take steps in any order. src/reader.stet defines those steps, apart from the solver.
+- **Each step is right.** It draws only lines of the answer, and only in open panes. A counting or a loop step's reason is true of the numbers and the earlier lines. A hard step's count is true too, and each pair of panes that it names does slant alike in the answer. The reason given for a pair, that no V fits, is only tested.
+- **Each strip has one tint, and two strips that share a line differ.** The strips cover every pane, and none is cut in two at a pane's side. That separate strips aren't taken for one, and so tinted alike, is only tested.
+- **The tints are those on offer,** the usual six or the colors read from `--tints`. They're all used, if there are enough strips. That three are always enough is only tested.
+- **A bare puzzle is drawn without the code that finds or draws an answer.**
+- **No work starts on a window over the limit.**
+- **A window with no room for its level is refused before any search,** and for every seed. An easy puzzle is never refused for lack of room.
+
+These are checked on every run, and it's proved that the checks can't be skipped:
 
 - No line of the key closes a loop.
 - The solver finishes the puzzle, so the key is its only answer.
 - When steps or a hint are asked for, the steps end at the key, so they draw each of its lines exactly once.
 - The puzzle has the level that was asked for. A reader can finish an easy one by counting, and a medium one by counting and avoiding loops. No reader can finish a medium or a hard one by counting alone, or a hard one by counting and avoiding loops.
 
-The proofs stop before the SVG or the text is written, and don't say that a run succeeds. These are only tested:
+These are only tested:
 
-- **A puzzle is found.** No run panics, as it would if both of a pane's diagonals closed a loop, a strip had no tint left, the steps got stuck, or 2,000 tries all missed the level.
+- **A run doesn't crash.** It would if both of a pane's diagonals closed a loop, three or more tints weren't enough, the steps got stuck, or 2,000 tries all missed the level.
 - **A window over the limit is reported** as a wrong option, and one within it isn't.
 - **A window that's refused for lack of room has no puzzle of that level.** Tests try every puzzle in those of up to four panes, and check that windows from 3 × 3 to 40 × 40 have room.
 - **The numbers are thinned** until each one that's left is needed.
-- **The hard step.** It's proved never to be wrong, but not that it's the step described under Levels, so not that a reader can finish a hard puzzle without guessing. Tests compare the hard solver with a separate model of that step.
+- **A reader can finish a hard puzzle without guessing.** Tests compare the hard solver with a separate model of the hard step that's described under Levels.
 - **The choice and the wording of steps.** Tests follow the printed text on a separate model. They check that each step is the one that has to come next, that no V fits each listed pair given those above it, that the pairs link the step's two panes, and that none can be left out.
 - **A hint** has the earlier lines and its own and no others, marks what its text names, and is for the right step. Its lines and marks differ by width and lightness, so they show in black and white. Its words lie on the sheet, clear of the frame and of each other, going by Helvetica's widths and 15% more.
 - **The window** has the right shape, and the rim runs round it.
 - **The printed puzzle and key** are the ones that were made. Tests read small ones back from the SVG, and solve them again by a separate, exhaustive search.
 - **What a reader needs can be seen.** The sides of the panes stand out from the paper, and the key's lines, or their thread, from every shade of its glass, and all are wide enough to print. Each digit is in type of at least 6 points, stands out from its disc, and lies inside it. Tests work this out from the SVG's sizes and colors, and accept any colors with enough contrast. No test renders the SVG.
-- **The printed glass.** Each triangle lies beside its line, separate strips aren't taken for one, and neighbors get different colors. The usual six are well apart.
+- **The printed glass.** Each triangle lies beside its line, and neighboring strips get different colors. The usual six are well apart.
 - **`--tints`.** The list is read rightly or refused, the printed glass is flat and has just its colors, and none takes over the window. Nothing else on any page changes, but for the thread. Two colors are refused only if no way of using them works, which tests check by trying every way in small windows.
-- **The bare puzzle shows nothing else of its answer.** But for its numbers and its seed, its file is the same, byte for byte, as that of another puzzle with the same options. Anyone who has this program can print the key from that seed.
+- **The bare puzzle shows nothing of its answer.** But for its numbers and its seed, its file is the same, byte for byte, as that of another puzzle with the same options. Anyone who has this program can print the key from that seed.
 - **A seed always makes the same puzzle.** The printed numbers and lines are pinned for every shape and level at the default size, for each level at a full page's, and for a few other sizes up to a poster's. slow/largest.sh, which is run by hand, pins three windows at the limit, and checks that their steps draw their keys.
