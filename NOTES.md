@@ -1,9 +1,5 @@
 # Notes
 
-## Open questions
-- **Should `--tints` take one or two colors?** Its ticket sets no least number, but rule 6 can't be kept with one color, nor with two in most keys. Rule 6 wins, so just those lists are refused. To allow them, rule 6 would have to give way.
-- **Is a white thread the right look for lines on dark glass?** A tint such as black would hide the key's lines, against rule 9. Such a tint is still used exactly, and the lines get a thread. It could be refused instead.
-
 ## Rules that must always hold
 1. The key has one diagonal in every pane, and they never form a closed loop.
 2. Every printed number matches the lines of the key that touch it.
@@ -32,6 +28,7 @@
 - A pair names every number at the ends of its shared side, even if one of them would do.
 - A hint marks the numbers and panes in its step's pairs too. A loop step names neither, so its hint has only its line.
 - A `--step` past the last is only known once the puzzle is made, so it's refused after that, and a window with no room still exits with 1.
+- A key, steps or a hint with no `--seed` is for a new puzzle.
 - A color that's listed twice in `--tints`, however it's spelled, is one tint. Both items count toward the limit of 12.
 - The first item of `--tints` that's empty or isn't a color is reported, even if the list is also too long. A space in an item makes it no color.
 - One tint is refused at once. Two are refused only if this puzzle's strips need three, which is known once it's made, so a window with no room still exits with 1. Either is refused whatever `--show` is.
