@@ -1,7 +1,9 @@
 // These tests run the real main on a simulated machine.
 import codec
 import sha256
-import server/scenarios { CommandResult, check_all_or_nothing, read_file, run_command }
+import server/scenarios {
+  CommandResult, check_all_or_nothing, main_host, read_file, run_command, write_file,
+}
 import ./legible
 import ./model { Picture, picture }
 import ./printed { Panel }
@@ -567,5 +569,31 @@ test "the help describes --tints, with an example" with scenarios {
   with_tool(() => {
     help = run_command("--help").stdout
     expect ["--tints LIST", "--tints {autumn}", "12 colors"].all(words => help.contains(words))
+  })
+}
+
+// The run is refused with this exit code, and neither makes nor changes a file.
+fn refusal_of(arguments: Str, exit_code: Int) -> Text {
+  before = main_host().edit_disk(disk => copy disk.files)
+  refusal = run_command(arguments)
+  expect refusal.exit_code == exit_code and refusal.stdout == ""
+  expect main_host().edit_disk(disk => copy disk.files) == before
+  refusal.stderr
+}
+
+fn check_wrong_name(arguments: Str) {
+  message = refusal_of(arguments, 2)
+  expect ["--out", "pictures are SVG", "steps are plain text"].all(words => message.contains(words))
+}
+
+test "a file that's named for another format is refused" with scenarios {
+  with_tool(() => {
+    write_file("key.PPM", "old\n")
+    write_file("window.svg", "old\n")
+    check_wrong_name("--seed 7 --out window.png")
+    check_wrong_name("--seed 7 --show steps --out window.svg")
+    check_wrong_name("--columns 100 --rows 100 --seed 3 --show key --out key.PPM")
+    expect run_command("--seed 7 --out window.png.svg") == CommandResult {}
+    expect read_file("window.png.svg") == run_command("--seed 7").stdout
   })
 }
