@@ -597,3 +597,44 @@ test "a file that's named for another format is refused" with scenarios {
     expect read_file("window.png.svg") == run_command("--seed 7").stdout
   })
 }
+
+const endings: List<Text> = [
+  ".png", ".ppm", ".jpg", ".jpeg", ".gif", ".pdf", ".svg", ".txt", "", "png", ".pngs", ".jpe",
+]
+
+// The ending, with a capital wherever `capitals` has a bit.
+fn spelled(ending: Str, capitals: u8) -> Text {
+  List
+    .filled_by(ending.size, at => {
+      letter = ending[at..at + 1]
+      if ((capitals >> at) & 1) == 1 { letter.upper_ascii() } else { copy letter }
+    })
+    .join("")
+}
+
+test "a name is refused just if it ends as a format that its file wouldn't have" (
+  show: Output,
+  capitals: u8,
+  stem_choice: u8,
+) with scenarios {
+  stem = ["window", "window.png", "window.svg", "été.", ".a", "folder.png/a"][stem_choice % 6]
+  options = "--columns 3 --rows 3 --seed 4 --show {show.name}"
+  with_tool(() => {
+    write_file("folder.png/old", "")
+    contents = run_command(options).stdout
+    for ending in endings {
+      name = stem + if ending == "" { "_" } else { spelled(ending, capitals) }
+      promised = name.cut_last('.').1?.lower_ascii() else ""
+      if promised is "png" | "ppm" | "jpg" | "jpeg" | "gif" | "pdf"
+          or (promised == "svg" and not contents.contains("<svg")) {
+        check_wrong_name("{options} --out {name}")
+
+        // That's known before the window is looked at.
+        check_wrong_name("--columns 1 --level hard --show {show.name} --out {name}")
+      } else {
+        expect run_command("{options} --out {name}") == CommandResult {}
+        expect read_file(name) == contents
+      }
+    }
+  })
+}
