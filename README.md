@@ -30,6 +30,10 @@ A puzzle for a magazine page takes under a second. Posters take much longer, dep
 
 It exits with 1 if the window is too small or too narrow for a puzzle of that level, 2 for a wrong option or a window over the limit, and 3 if it can't write its output. A `--step` is wrong if it's below 1, past the last step, or given without `--show hint`.
 
+## Saving to a file
+
+Pictures are SVG, and steps are plain text. So a name for `--out` that ends in `.png`, `.ppm`, `.jpg`, `.jpeg`, `.gif` or `.pdf` is a wrong option, and so is one that ends in `.svg` with `--show steps`. Capitals make no difference. Any other name is taken, such as `window` or `window.png.svg`.
+
 ## A magazine's own colors
 
     tmp/main --seed 7 --tints d9480f,f2b705,6a994e,fdf0d5 --out autumn.svg

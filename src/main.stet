@@ -16,6 +16,9 @@ import ./window { Length, Window, max_area }
 // A seed that the program picks is short enough to copy from a printed page.
 const picked_seeds = 1_000_000
 
+// The endings of formats that this program never writes.
+const foreign_endings: List<Text> = [".png", ".ppm", ".jpg", ".jpeg", ".gif", ".pdf"]
+
 type Output = both | puzzle | key | steps | hint
 
 // However large it is, one that's past the last step is told how many steps there are.
@@ -60,6 +63,12 @@ fn with_size_limit(take e: cli.Error) -> cli.Error {
   cli.invalid("diagonals", "{e.name} must be at least 1, and columns times rows at most {max_area}")
 }
 
+// The name's ending, if it promises a format that the file wouldn't have.
+fn wrong_ending(name: Str, show: Output) -> Text? {
+  ending = ".{(try name.cut_last('.').1).lower_ascii()}"
+  if foreign_endings.has(ending) or (ending == ".svg" and show is :steps) { ending } else { none }
+}
+
 fn render(design: Design, seed: u64, options: Options, tints: Palette?) -> Text {
   // One set of options serves every page, so colors that don't suit the key are refused for all.
   if tints is some(own) {
@@ -91,6 +100,15 @@ fn main() -> u8 {
   options = cli.read<Options>("diagonals") catch e { return cli.report(with_size_limit(e)) }
   tints = options.tints.map(list => palette.parse(list)) catch e {
     return cli.report(cli.invalid("diagonals", "--tints: {e}"))
+  }
+
+  if options.out is some(file) and wrong_ending(file.text(), options.show) is some(ending) {
+    return cli.report(
+      cli.invalid(
+        "diagonals",
+        "--out can't end in {ending}: pictures are SVG, and steps are plain text",
+      )
+    )
   }
 
   seed = options.seed else u64(Random.below(picked_seeds))
