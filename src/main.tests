@@ -637,3 +637,19 @@ test "a name is refused just if it ends as a format that its file wouldn't have"
     }
   })
 }
+
+test "a file that has no place to go is reported before the puzzle is made" with scenarios {
+  with_tool(() => {
+    write_file("keys/old.svg", "old\n")
+
+    // That there's no such step is only known once the puzzle is made.
+    expect refusal_of("{twelve_steps} --show hint --step 13 --out nodir/poster.svg", 3)
+      == "diagonals: \"nodir/poster.svg\": no such file or folder\n"
+
+    // Making one this large would take far longer than a test may.
+    poster = "--columns 100 --rows 100 --seed 3"
+    expect refusal_of("{poster} --out nodir/poster.svg", 3).contains("nodir/poster.svg")
+    expect refusal_of("{poster} --show hint --step 99999 --out keys", 3).contains("folder")
+    expect refusal_of("--columns 1 --seed 7 --out nodir/poster.svg", 1).contains("medium")
+  })
+}
