@@ -1,5 +1,6 @@
 // These tests run the real main on a simulated machine.
 import codec
+import file_details
 import sha256
 import server/scenarios {
   CommandResult, check_all_or_nothing, main_host, read_file, run_command, write_file,
@@ -651,5 +652,69 @@ test "a file that has no place to go is reported before the puzzle is made" with
     expect refusal_of("{poster} --out nodir/poster.svg", 3).contains("nodir/poster.svg")
     expect refusal_of("{poster} --show hint --step 99999 --out keys", 3).contains("folder")
     expect refusal_of("--columns 1 --seed 7 --out nodir/poster.svg", 1).contains("medium")
+  })
+}
+
+table Folder | trouble: Str {
+  writable   | ""
+  missing    | "no such file or folder"
+  a_file     | "it isn't a folder"
+  read_only  | "access is denied"
+}
+
+type Entry = fresh | old_file | folder
+
+// Sets up what --out would meet on the disk, and returns the name to give it.
+fn place(folder: Folder, entry: Entry, is_linked: Bool) -> Text {
+  if folder is :a_file { write_file("top/keys", "a file") }
+  if folder is :writable | :read_only {
+    write_file("top/keys/old_file", "old")
+    write_file("top/keys/folder/inside", "old")
+  }
+
+  main_host().run_function(() => {
+    if folder is :read_only { file_details.chmod("top/keys", 0o555) }
+    if is_linked { file_details.make_symlink("top/keys", "link") }
+  })
+
+  if is_linked { "link/{entry.name}" } else { "top/keys/{entry.name}" }
+}
+
+// Each of these is refused only once its puzzle is made.
+const late_refusals: List<Text> = [
+  "{twelve_steps} --show hint --step 13",
+  "{twelve_steps} --show key --tints d9480f,f2b705",
+  "{twelve_steps} --show steps --tints d9480f,f2b705",
+]
+
+test "a puzzle is made just if its file has a place to go, and the disk is left alone till then"
+    with scenarios {
+  (folder, entry, is_linked) = (each(Folder.all), each(Entry.all), each(false, true))
+  with_tool(() => {
+    name = place(folder, entry, is_linked)
+    is_in_folder = folder is :writable | :read_only
+    trouble = if is_in_folder and entry is :folder { "it's a folder" } else { folder.trouble }
+    for options in late_refusals {
+      if trouble == "" {
+        expect refusal_of("{options} --out {name}", 2) == refusal_of(options, 2)
+      } else {
+        expect refusal_of("{options} --out {name}", 3) == "diagonals: \"{name}\": {trouble}\n"
+      }
+    }
+
+    // What's known without the disk comes first.
+    _ = refusal_of("--columns 1 --tints gold --out {name}", 2)
+    _ = refusal_of("--columns 1 --out {name}", 1)
+    expect run_command("{small} --out {name}").exit_code == if trouble == "" { 0 } else { 3 }
+  })
+}
+
+test "a full disk shows only in writing, and leaves the old file" with scenarios {
+  with_tool(() => {
+    main_host().edit_disk(disk => { disk.free_bytes = 0 })
+    for name in ["old.svg", "new.svg"] {
+      expect refusal_of("{small} --out {name}", 3).contains(name)
+      for options in late_refusals[..2] { _ = refusal_of("{options} --out {name}", 2) }
+    }
   })
 }
