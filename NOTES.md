@@ -15,6 +15,7 @@
 12. With `--tints`, the glass shows no color but those listed.
 13. Tints never change a puzzle's numbers or which lines it has, and the same command always gives the same picture.
 14. `--tints` changes nothing but the key. Without it, no picture or list of steps is affected.
+15. A run that's refused, or stopped while its puzzle is being made, leaves the old file as it was, and no new one.
 
 ## Other rules
 - A puzzle keeps only the numbers that its level's steps need. Medium and hard ones lose their giveaways, such as 0 and 4, first, unless the window is so tiny that 1,000 tries at that miss the level.
@@ -34,3 +35,5 @@
 - One tint is refused at once. Two are refused only if this puzzle's strips need three, which is known once it's made, so a window with no room still exits with 1. Either is refused whatever `--show` is.
 - If any listed color has a contrast of under 2 to 1 with the lead, all of the key's lines and its rim get a white thread down their middle. They keep their width, so they cover no more of the glass.
 - `--out` replaces its file whole, or leaves it as it was.
+- Refusals come in this order: a wrong option that's known at once (2), a window with no room (1), an `--out` with no place to go (3), and then a `--step` past the last or two colors that don't suit the key (2).
+- An `--out` also has no place to go if it's a file that may not be replaced, a link that can't be followed, or a name that the system rejects. A pipe or a device isn't opened until the output is ready.

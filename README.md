@@ -34,6 +34,8 @@ It exits with 1 if the window is too small or too narrow for a puzzle of that le
 
 Pictures are SVG, and steps are plain text. So a name for `--out` that ends in `.png`, `.ppm`, `.jpg`, `.jpeg`, `.gif` or `.pdf` is a wrong option, and so is one that ends in `.svg` with `--show steps`. Capitals make no difference. Any other name is taken, such as `window` or `window.png.svg`.
 
+If the folder is missing, isn't a folder or can't be written in, or the name is itself a folder, the run exits with 3 before the puzzle is made. A failure that shows only in writing, such as a full disk, comes at the end. A run that's refused, or stopped while its puzzle is being made, leaves the old file as it was, and no new one.
+
 ## A magazine's own colors
 
     tmp/main --seed 7 --tints d9480f,f2b705,6a994e,fdf0d5 --out autumn.svg

@@ -3,6 +3,7 @@ import big
 import cli
 import io
 import random
+import ./destination
 import ./maker { Design }
 import ./outline { Shape }
 import ./palette { Palette }
@@ -111,16 +112,21 @@ fn main() -> u8 {
     )
   }
 
-  seed = options.seed else u64(Random.below(picked_seeds))
-  var rng = random.new(seed)
   window = Window(options.shape, options.columns, options.rows)
-  design = maker.make(window, options.level, edit rng) catch maker.NoRoom {} {
+  if not maker.has_room(window, options.level) {
     return io.report(
       1,
       "diagonals: this window has no {options.level.name} puzzle. Try at least 3 columns and 3 rows.",
     )
   }
 
+  if options.out is some(file) {
+    destination.check(file.path()) catch e { return io.report(3, "diagonals: {e}") }
+  }
+
+  seed = options.seed else u64(Random.below(picked_seeds))
+  var rng = random.new(seed)
+  design = maker.make(window, options.level, edit rng) catch _ { panic("the window has room") }
   output = render(design, seed, options, tints) catch e {
     return io.report(2, match e {
       NoSuchStep { step_count } =>

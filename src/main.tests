@@ -694,11 +694,17 @@ test "a puzzle is made just if its file has a place to go, and the disk is left 
     name = place(folder, entry, is_linked)
     is_in_folder = folder is :writable | :read_only
     trouble = if is_in_folder and entry is :folder { "it's a folder" } else { folder.trouble }
+    note = if folder is :read_only and entry is :old_file {
+      " (it's writable, but its replacement couldn't be created in the same folder)"
+    } else {
+      ""
+    }
+
     for options in late_refusals {
       if trouble == "" {
         expect refusal_of("{options} --out {name}", 2) == refusal_of(options, 2)
       } else {
-        expect refusal_of("{options} --out {name}", 3) == "diagonals: \"{name}\": {trouble}\n"
+        expect refusal_of("{options} --out {name}", 3) == "diagonals: \"{name}{note}\": {trouble}\n"
       }
     }
 

@@ -53,7 +53,7 @@ pub fn make(window: Window, level: Level, edit rng: Rng) -> Design {
 }
 
 // Whether a puzzle in this window could need the step that this level adds.
-fn has_room(window: Window, level: Level) -> Bool {
+pub fn has_room(window: Window, level: Level) -> Bool {
   match level {
     :easy => true
     // A loop needs four panes around a corner, which is then the top left corner of one of them.

@@ -27,6 +27,44 @@ for size in '--columns 101 --rows 100' '--columns 10000 --rows 10000' '--columns
   cmp printed.svg saved.svg
 done
 
+# A poster that takes many minutes isn't begun if its file has no place to go.
+largest='--columns 100 --rows 100 --seed 3'
+mkdir keys
+cp printed.svg keys/old.svg
+for out in nodir/poster.svg nodir/ saved.svg/poster.svg keys keys/; do
+  status=0
+  timeout 20 "$PROGRAM" $largest --out $out 2> refusal.txt || status=$?
+  [ $status = 3 ]
+  grep -q "\"$out\"" refusal.txt
+done
+
+# One that's killed while it's being made leaves the old file, and no other.
+for out in keys/old.svg keys/new.svg; do
+  status=0
+  timeout -s KILL 1 "$PROGRAM" $largest --out $out || status=$?
+  [ $status = 137 ]
+  [ "$(ls -A keys)" = old.svg ]
+  cmp printed.svg keys/old.svg
+done
+
+# A pipe, a standard stream and a link get the picture once, and a link stays a link.
+mkfifo pipe
+timeout 20 cat pipe > piped.svg &
+timeout 20 "$PROGRAM" --seed 7 --out pipe
+wait
+cmp printed.svg piped.svg
+ln -s /dev/stdout stream
+for out in /dev/stdout stream; do
+  "$PROGRAM" --seed 7 --out $out | cmp - printed.svg
+  echo before > appended.txt
+  "$PROGRAM" --seed 7 --out $out >> appended.txt
+  { echo before; cat printed.svg; } | cmp - appended.txt
+done
+ln -s keys/linked.svg link
+"$PROGRAM" --seed 7 --out link
+[ -L link ]
+cmp printed.svg keys/linked.svg
+
 # A poster's puzzle and its key, from separate runs, have the same numbers at the same corners.
 for show in puzzle key; do
   "$PROGRAM" --shape rose --columns 40 --rows 40 --level hard --seed 1 --show $show --out $show.svg
