@@ -724,3 +724,25 @@ test "a full disk shows only in writing, and leaves the old file" with scenarios
     }
   })
 }
+
+// How many half panes each color of a saved key fills.
+fn areas_in(key: Panel) -> List<Int> {
+  key.glass()
+    .group_by(piece => copy piece.colors)
+    .values()
+    .map(pieces => pieces.sum(piece => Int(piece.triangles.size)))
+}
+
+test "one of three colors doesn't take over a key that can do without" with scenarios {
+  (options, half) = each(
+    ("--columns 6 --rows 8 --level easy --seed 773", 40),
+    ("--shape rectangle --columns 4 --rows 3 --level easy --seed 678", 12),
+  )
+
+  with_tool(() => {
+    key = tinted_key(options, "d9480f,f2b705,6a994e")
+    expect key.picture() == printed_key(options)
+    expect areas_in(key).sum() == 2 * half
+    expect areas_in(key).all(area => area <= half)
+  })
+}
