@@ -115,3 +115,56 @@ test "two tints are enough for some answers in a window, and not for others" {
   outcomes = List.filled_by(100, seed => check_scarce_tints(Window(:rectangle, 4, 4), seed))
   expect outcomes.has(true) and outcomes.has(false)
 }
+
+fn largest_area(strips: [Strip<Int>]) -> Int {
+  by_tint = strips.group_by(strip => strip.tint).values()
+  by_tint.map(alike => alike.sum(strip => Int(strip.halves.size))).max() else panic("no glass")
+}
+
+// Tries every way to tint the strips that come after those that are `done`.
+fn could_stay_within_half(strips: [List<Half>], tint_count: Size, done: [Strip<Int>] = []) -> Bool {
+  if done.size == strips.size {
+    return Set.of(done.map(strip => strip.tint)).size == min(tint_count, strips.size)
+      and 2 * largest_area(done) <= strips.sum(halves => halves.size)
+  }
+
+  halves = strips[done.size]
+  panes = Set.of(halves.map(half => half.line.pane))
+  beside = done.filter(strip => strip.halves.any(half => panes.has(half.line.pane)))
+
+  // Which tint is which makes no difference, so they're first used in order.
+  used = Set.of(done.map(strip => strip.tint)).size
+  first_tints(min(used + 1, tint_count)).any(tint => {
+    beside.all(strip => strip.tint != tint)
+      and could_stay_within_half(strips, tint_count, done + [Strip { halves, tint }])
+  })
+}
+
+// Returns whether every tint is within half.
+fn check_spread(window: Window, seed: Int, tint_count: Size) -> Bool {
+  var rng = random.new(seed)
+  lines = board.random_lines(window, edit rng)
+  if largest_area(tinted(window, lines, first_tints(tint_count))) <= window.panes().size {
+    return true
+  }
+
+  expect not could_stay_within_half(find_strips(window, lines), tint_count)
+  false
+}
+
+// Random lines make far larger strips than a key's, so they often come near the limit.
+test "no tint has over half of the glass, unless every way to tint the strips gives one that much" (
+  shape: Shape,
+  columns: Small,
+  rows: Small,
+  seed: u32,
+  tint_count: TintCount,
+) {
+  for count in [3, 4, 6, tint_count] { _ = check_spread(Window(shape, columns, rows), seed, count) }
+}
+
+test "some answers force a tint over half, and the others have none" {
+  (window, tint_count) = (Window(:rectangle, each(4, 5), 4), each(3, 4, 6))
+  outcomes = List.filled_by(500, seed => check_spread(window, seed, tint_count))
+  expect outcomes.has(true) and outcomes.has(false)
+}
