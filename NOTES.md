@@ -16,10 +16,12 @@
 13. Tints never change a puzzle's numbers or which lines it has, and the same command always gives the same picture.
 14. `--tints` changes nothing but the key. Without it, no picture or list of steps is affected.
 15. A run that's refused, or stopped while its puzzle is being made, leaves the old file as it was, and no new one.
+16. With three or more tints, none fills over half of a key's glass, unless every way of tinting its strips that keeps rules 6 and 12 and uses all the tints that it can gives one that much.
 
 ## Other rules
 - A puzzle keeps only the numbers that its level's steps need. Medium and hard ones lose their giveaways, such as 0 and 4, first, unless the window is so tiny that 1,000 tries at that miss the level.
 - The answer is chosen so that its strips wind like ribbons, and seldom fold into blots of one tint. A strip that bends around a line's loose end has the same tint on both sides of that line.
+- Each strip takes the least used tint that its neighbors leave free. Only if that puts one over half, and another way doesn't, is the key tinted again, and then any of its strips may change.
 - The key repeats the puzzle's numbers, in smaller discs.
 - A window within the limit is refused only if it has no puzzle of the chosen level, and then at once and for every seed. That's a medium or hard window that's one pane wide or tall, and a medium gothic 3 × 2, where no loop fits. An easier puzzle is never passed off instead.
 - A window that's over the limit and also has no room for its level is a wrong option, and exits with 2.

@@ -46,6 +46,8 @@ Each of the key's strips is filled flat, in exactly one of those colors. They're
 
 Strips that share a line have different colors, so **give at least three different ones,** which suit any puzzle. One is always refused. Two are refused unless this puzzle's strips allow them, which is rare in any but a tiny or narrow window.
 
+With three or more different colors, or the usual six, **no color fills over half of the glass,** by area, unless the strips force it. They do if every way of coloring them gives one color that much, as when one strip is itself over half. That's rare in any but a tiny window.
+
 A list that can't be used is a wrong option, whatever `--show` is. So is an empty list or item, an item that isn't a color, or a thirteenth item.
 
 ## Levels

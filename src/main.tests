@@ -746,3 +746,25 @@ test "one of three colors doesn't take over a key that can do without" with scen
     expect areas_in(key).all(area => area <= half)
   })
 }
+
+// Options, and the place in the list of each strip's color, as they were before there was a limit.
+const pinned_tints: List<(Text, Text)> = [
+  ("--seed 7", "0220110201020011212001211"),                                   // well within half
+  ("--seed 2048", "2102121012211212101212220"),                                // 47%
+  ("--shape gothic --columns 4 --rows 2 --level hard --seed 1", "011121"),     // just half
+  ("--shape rectangle --columns 2 --rows 3 --level hard --seed 83", "21021"),  // just half
+  // one strip is over half
+  ("--shape rectangle --columns 4 --rows 2 --level easy --seed 97", "201121"),
+]
+
+test "a key that's within half, or can't be, keeps its colors" with scenarios {
+  (options, expected) = each(pinned_tints)
+  listed: List<Text> = ["#d9480f", "#f2b705", "#6a994e"]
+  with_tool(() => {
+    places = tinted_key(options, listed.join(",")).glass().map(piece => {
+      "{listed.find(piece.colors[0]) else panic("not a listed color")}"
+    })
+
+    expect places.join("") == expected
+  })
+}

@@ -1,6 +1,7 @@
 // Finds the strips of glass between an answer's lines, and gives each one a tint.
 import graph { UnionFind }
 import ./puzzle { is_drawn }
+import ./spread { Layout }
 import ./window { Diagonal, Slant, Window }
 
 // This many tints are enough for any answer. See `peeling_order`.
@@ -92,7 +93,7 @@ pub fn tinted<Tint: Key + Plain>(
       }
     }
 
-    // Taking the least used tint keeps any one of them from filling the window.
+    // Taking the least used tint spreads them well, in all but a few keys.
     free = choices.filter(tint => not neighbors[strip].any(other => tints.get(other) == tint))
     if free.is_empty() and is_scarce { fail TooFewTints {} }
     rarest = free.min_by(tint => areas[tint]) else panic("at most two neighbors have a tint")
@@ -100,7 +101,14 @@ pub fn tinted<Tint: Key + Plain>(
     areas[rarest] += strips[strip].size
   }
 
-  List.filled_by(strips.size, strip => Strip { halves: strips[strip], tint: tints[strip] })
+  // Two tints can only change places, so there's no better way to look for.
+  var chosen = List.filled_by(strips.size, strip => tints[strip])
+  if not is_scarce {
+    layout = Layout { areas: strips.map(halves => Int(halves.size)), neighbors }
+    chosen = spread.within_half(layout, choices, chosen)
+  }
+
+  List.filled_by(strips.size, strip => Strip { halves: strips[strip], tint: chosen[strip] })
 }
 
 // Halves that meet at a side of a pane are in the same strip.

@@ -168,3 +168,12 @@ test "some answers force a tint over half, and the others have none" {
   outcomes = List.filled_by(500, seed => check_spread(window, seed, tint_count))
   expect outcomes.has(true) and outcomes.has(false)
 }
+
+// The first try at each of these gives a tint over half, and has about 200 strips to reconsider.
+test "the search for a better way ends soon, even in the largest window" {
+  (seed, is_avoidable) = each((3, true), (5, true), (121, true), (75, false), (160, false))
+  var rng = random.new(seed)
+  window = Window(Shape.all[seed % 4], 100, 100)
+  strips = tinted(window, board.random_lines(window, edit rng), first_tints(3))
+  expect (largest_area(strips) <= window.panes().size) == is_avoidable
+}
