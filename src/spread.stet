@@ -1,35 +1,63 @@
 // Searches for a way to tint a key's strips in which no tint has over half of the glass.
+part proofs/spread
 
 // Each strip's area, and the others that it shares a line with.
-pub data Layout { areas: List<Int>, neighbors: List<Set<Int>> }
+pub data Layout { areas: List<Size>, neighbors: List<Set<Int>> }
 
-// Returns `tints` itself if it's within half already, or if no other way is.
+// Returns `first` itself if it's within half already, or if no other way is.
 pub fn within_half<Tint: Key + Plain>(
   layout: Layout,
   choices: [Tint],
-  tints: List<Tint>,
+  first: List<Tint>,
 ) -> List<Tint> {
-  var trial: List<Tint?> = tints.map(tint => some(tint))
-  if choices.all(tint => room_for(layout, trial, tint) >= 0) { return tints }
+  proved require is_mutual(layout) and keeps_rules(layout, choices, first)
 
-  trial = List.filled_by(tints.size, _ => none)
-  if not finish(layout, choices, edit trial) { return tints }
-  trial.map(tint => tint else panic("every strip has a tint"))
+  claim keeps_rules(layout, choices, result)
+  claim result == first
+    or (is_within_half(layout.areas, choices, result)
+      and not is_within_half(layout.areas, choices, first))
+  claim is_within_half(layout.areas, choices, result) or every other: List<Tint> {
+    not (keeps_rules(layout, choices, other) and is_within_half(layout.areas, choices, other))
+  }
+
+  if choices.all(tint => layout.room_beside(strip => first[strip] == tint) >= 0) { return first }
+  finished(layout, choices, List.filled<Tint?>(first.size, none)) else first
 }
 
-// How much more a tint may fill.
-fn room_for<Tint: Key + Plain>(layout: Layout, tints: [Tint?], tint: Tint) -> Int {
-  var room = layout.areas.sum() / 2
-  for strip, area in layout.areas {
-    if tints[strip] == tint { room -= area }
+// How much more a tint may fill, if it has these strips.
+fn Layout.room_beside(self, has: fn(Int) -> Bool) -> Int {
+  claim result
+    == @areas.sum() / 2 - range_list(0, @areas.size).sum(at => if has(at) { @areas[at] } else { 0 })
+
+  var room = @areas.sum() / 2
+  for strip, area in @areas {
+    invariant room
+      == @areas.sum() / 2
+        - range_list(0, strip).sum(done => if has(done) { @areas[done] } else { 0 })
+
+    if has(strip) { room -= area }
   }
 
   room
 }
 
-// Tints the remaining strips if there's any way to, and otherwise leaves them as they were.
-fn finish<Tint: Key + Plain>(layout: Layout, choices: [Tint], edit tints: [Tint?]) -> Bool {
-  rooms = Map.of(choices, tint => (tint, room_for(layout, tints, tint)))
+// Tints the remaining strips, if there's any way to.
+fn finished<Tint: Key + Plain>(layout: Layout, choices: [Tint], tints: List<Tint?>) -> List<Tint>? {
+  proved require is_mutual(layout) and is_good_start(layout, choices, tints)
+
+  claim if result is some(whole) {
+    keeps_rules(layout, choices, whole) and is_within_half(layout.areas, choices, whole)
+  }
+
+  claim if result is none {
+    every other: List<Tint> { not is_way_to_finish(layout, choices, tints, other) }
+  }
+
+  rooms = Map.of(choices, tint => (tint, layout.room_beside(strip => tints[strip] == tint)))
+  prove every tint in choices {
+    rooms.get(tint) == layout.areas.sum() / 2 - area_so_far(layout.areas, tints, tint)
+  }
+
   free = List.filled_by(tints.size, strip => choices.filter(tint => {
     layout.areas[strip] <= rooms[tint]
       and not layout.neighbors[strip].any(other => tints[other] == tint)
@@ -37,23 +65,93 @@ fn finish<Tint: Key + Plain>(layout: Layout, choices: [Tint], edit tints: [Tint?
 
   // Taking the strip with the fewest tints left, and of those the largest, finds a dead end early.
   // In a fixed order, the search can take exponential time to get out of one.
-  next = List
-      .filled_by(tints.size, strip => strip)
-      .filter(strip => tints[strip] is none)
-      .min_by(strip => (free[strip].size, -layout.areas[strip]))
-    else return uses_all(choices, tints)
+  remaining = List.filled_by(tints.size, strip => strip).filter(strip => tints[strip] is none)
+  next = remaining.min_by(strip => (free[strip].size, -layout.areas[strip])) else {
+    whole = tints.map(tint => tint else panic("no strip remains"))
+    prove whole.size == tints.size and every at, tint in whole { tints[at] == tint }
+    prove every tint in choices {
+      area_so_far(layout.areas, tints, tint) == area_of(layout.areas, whole, tint)
+    }
 
-  // Trying the least used tint first spreads them evenly.
-  for tint in free[next].sorted_by(tint => -rooms[tint]) {
-    tints[next] = tint
-    if finish(layout, choices, edit tints) { return true }
+    prove every other: List<Tint> {
+      if is_way_to_finish(layout, choices, tints, other) { other == whole }
+    }
+
+    return if uses_all(choices, whole) { whole } else { none }
   }
 
-  tints[next] = none
-  false
+  prove every other: List<Tint> {
+    if is_way_to_finish(layout, choices, tints, other) { free[next].has(other[next]) }
+  } by {
+    a_way_has_room(layout.areas, tints, other, next)
+  }
+
+  // Trying the least used tint first spreads them evenly.
+  tries = free[next].sorted_by(tint => -rooms[tint])
+  for at, tint in tries {
+    invariant every other: List<Tint> {
+      if is_way_to_finish(layout, choices, tints, other) { not tries[..at].has(other[next]) }
+    }
+
+    var trial = copy tints
+    trial[next] = tint
+    prove free[next].has(tint)
+    proof stays_a_good_start(layout, choices, tints, next, tint)
+    prove every other: List<Tint> {
+      if is_way_to_finish(layout, choices, tints, other) and other[next] == tint {
+        is_way_to_finish(layout, choices, trial, other)
+      }
+    }
+
+    if finished(layout, choices, trial) is some(whole) { return whole }
+  }
+
+  none
+}
+
+fn uses_all<Tint: Key + Plain>(choices: [Tint], tints: [Tint]) -> Bool {
+  claim result == uses_all_it_can(choices, tints)
+
+  choices.all(tint => tints.has(tint)) or every i, one in tints {
+    every j, other in tints { i == j or one != other }
+  }
+}
+
+// No choice has over half of the area.
+pub spec fn is_within_half<Tint: Exact>(areas: [Size], choices: [Tint], tints: [Tint]) -> Bool {
+  tints.size == areas.size
+    and every tint in choices { 2 * area_of(areas, tints, tint) <= areas.sum() }
+}
+
+spec fn area_of<Tint: Exact>(areas: [Size], tints: [Tint], tint: Tint) -> Int {
+  range_list(0, areas.size)
+    .sum(at => if at < tints.size and tints[at] == tint { areas[at] } else { 0 })
+}
+
+// Each strip has one of the choices, neighbors differ, and as many choices are used as can be.
+pub spec fn keeps_rules<Tint: Exact>(layout: Layout, choices: [Tint], tints: [Tint]) -> Bool {
+  tints.size == layout.neighbors.size
+    and (every tint in tints { choices.has(tint) })
+    and (every i, one in tints {
+      every j, other in tints {
+        if layout.neighbors[i].has(j) { one != other }
+      }
+    })
+    and uses_all_it_can(choices, tints)
 }
 
 // Every choice is used, unless there are so few strips that no two have the same one.
-fn uses_all<Tint: Key + Plain>(choices: [Tint], tints: [Tint?]) -> Bool {
-  choices.all(tint => tints.has(tint)) or tints.all(tint => tints.count(each => each == tint) == 1)
+pub spec fn uses_all_it_can<Tint: Exact>(choices: [Tint], tints: [Tint]) -> Bool {
+  (every tint in choices { tints.has(tint) }) or every i, one in tints {
+    every j, other in tints { i == j or one != other }
+  }
+}
+
+// Each strip is a neighbor of its neighbors, and not of itself.
+pub spec fn is_mutual(layout: Layout) -> Bool {
+  layout.areas.size == layout.neighbors.size and every i, others in layout.neighbors {
+    every j in others {
+      0 <= j < layout.neighbors.size and j != i and layout.neighbors[j].has(i)
+    }
+  }
 }

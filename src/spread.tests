@@ -1,5 +1,5 @@
 // Strips 0 and 3 both lie beside 1 and 2, which lie beside each other.
-fn diamond(areas: List<Int>) -> Layout {
+fn diamond(areas: List<Size>) -> Layout {
   Layout {
     areas,
     neighbors: [Set.of([1, 2]), Set.of([0, 2, 3]), Set.of([0, 1, 3]), Set.of([1, 2])],

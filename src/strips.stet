@@ -65,6 +65,16 @@ pub fn tinted<Tint: Key + Plain>(
       }
   }
 
+  // With three or more choices, none has over half of the glass, unless every way of tinting these
+  // strips by the rules above gives one that much.
+  claim if succeeds and choices.size >= 3 {
+    is_spread(result.map(strip => strip.halves), choices, result.map(strip => strip.tint))
+      or every other: List<Tint> {
+        not (is_tinting(result.map(strip => strip.halves), choices, other)
+          and is_spread(result.map(strip => strip.halves), choices, other))
+      }
+  }
+
   // Only a list of one or two is ever refused.
   claim if fails { choices.size < 3 }
 
@@ -101,14 +111,18 @@ pub fn tinted<Tint: Key + Plain>(
     areas[rarest] += strips[strip].size
   }
 
-  // Two tints can only change places, so there's no better way to look for.
-  var chosen = List.filled_by(strips.size, strip => tints[strip])
-  if not is_scarce {
-    layout = Layout { areas: strips.map(halves => Int(halves.size)), neighbors }
-    chosen = spread.within_half(layout, choices, chosen)
-  }
+  layout = Layout { areas: strips.map(halves => halves.size), neighbors }
+  first = List.filled_by(strips.size, strip => tints[strip])
+  proof rules_agree(strips, layout, choices)
+  prove spread.keeps_rules(layout, choices, first)
 
-  List.filled_by(strips.size, strip => Strip { halves: strips[strip], tint: chosen[strip] })
+  // Two tints can only change places, so there's no better way to look for.
+  chosen = if is_scarce { first } else { spread.within_half(layout, choices, first) }
+  prove is_tinting(strips, choices, chosen)
+
+  glass = List.filled_by(strips.size, strip => Strip { halves: strips[strip], tint: chosen[strip] })
+  prove glass.map(strip => strip.halves) == strips and glass.map(strip => strip.tint) == chosen
+  glass
 }
 
 // Halves that meet at a side of a pane are in the same strip.
@@ -165,9 +179,11 @@ fn neighbors_of(strips: [List<Half>]) -> List<Set<Int>> {
 
   claim result.size == strips.size
   claim every i, one in strips {
-    every j, other in strips {
-      if i != j and share_line(one, other) { result[i].has(j) and result[j].has(i) }
-    }
+    every j, other in strips { result[i].has(j) == (i != j and share_line(one, other)) }
+  }
+
+  claim every others in result {
+    every j in others { 0 <= j < strips.size }
   }
 
   var strip_of = Map<Half, Int>()
@@ -176,21 +192,40 @@ fn neighbors_of(strips: [List<Half>]) -> List<Set<Int>> {
       every half in strips[i] { strip_of.get(half) == i }
     }
 
+    invariant every half, i in strip_of { 0 <= i < strips.size and strips[i].has(half) }
+
     for at, half in halves {
       invariant every i in 0..strip {
         every done in strips[i] { strip_of.get(done) == i }
       }
 
+      invariant every done, i in strip_of { 0 <= i < strips.size and strips[i].has(done) }
       invariant every k in 0..at { strip_of.get(halves[k]) == strip }
 
       strip_of[half] = strip
     }
   }
 
-  List.filled_by(strips.size, strip => {
-    across = strips[strip].map(half => strip_of[half.across_line()])
-    Set.of(across.filter(other => other != strip))
-  })
+  List.filled_by(strips.size, strip => across_from(strips, strip_of, strip))
+}
+
+fn across_from(strips: [List<Half>], strip_of: Map<Half, Int>, strip: Int) -> Set<Int> {
+  proved require 0 <= strip < strips.size
+  proved require every half, i in strip_of { 0 <= i < strips.size and strips[i].has(half) }
+  proved require every i, halves in strips {
+    every half in halves { strip_of.get(half) == i }
+  }
+
+  claim every j in result {
+    0 <= j < strips.size and j != strip and share_line(strips[strip], strips[j])
+  }
+
+  claim every j, other in strips {
+    if j != strip and share_line(strips[strip], other) { result.has(j) }
+  }
+
+  across = strips[strip].map(half => strip_of[half.across_line()])
+  Set.of(across.filter(other => other != strip))
 }
 
 // An order in which no strip comes after more than two of its neighbors. With no loops, every strip
@@ -268,6 +303,23 @@ spec fn are_whole(window: Window, strips: [List<Half>]) -> Bool {
   }
 }
 
+// Each strip has one of the choices, two that share a line differ, and all that can be are used.
+spec fn is_tinting<Tint: Exact>(strips: [List<Half>], choices: [Tint], tints: [Tint]) -> Bool {
+  tints.size == strips.size
+    and (every tint in tints { choices.has(tint) })
+    and (every i, one in strips {
+      every j, other in strips {
+        if i != j and share_line(one, other) { tints[i] != tints[j] }
+      }
+    })
+    and spread.uses_all_it_can(choices, tints)
+}
+
+// No tint has over half of the strips' triangles.
+spec fn is_spread<Tint: Exact>(strips: [List<Half>], choices: [Tint], tints: [Tint]) -> Bool {
+  spread.is_within_half(strips.map(halves => halves.size), choices, tints)
+}
+
 spec fn share_line(one: [Half], other: [Half]) -> Bool {
   any a in one {
     any b in other { a.line == b.line and a.is_upper != b.is_upper }
@@ -292,4 +344,23 @@ spec fn share_side(window: Window, a: Half, b: Half, from: Int, to: Int) -> Bool
 spec fn Half.touches(self, window: Window, corner: Int) -> Bool {
   corners = @corners(window)
   corners[0] == corner or corners[1] == corner or corners[2] == corner
+}
+
+// A layout's neighbors say all that the rules for tints need to know of the strips.
+proof fn rules_agree<Tint: Key + Plain>(strips: [List<Half>], layout: Layout, choices: [Tint]) {
+  require layout.areas.size == layout.neighbors.size == strips.size
+  require every i, one in strips {
+    every j, other in strips {
+      layout.neighbors[i].has(j) == (i != j and share_line(one, other))
+    }
+  }
+
+  require every others in layout.neighbors {
+    every j in others { 0 <= j < strips.size }
+  }
+
+  claim spread.is_mutual(layout)
+  claim every tints: List<Tint> {
+    is_tinting(strips, choices, tints) == spread.keeps_rules(layout, choices, tints)
+  }
 }
