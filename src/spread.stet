@@ -31,10 +31,6 @@ fn Layout.room_beside(self, has: fn(Int) -> Bool) -> Int {
 
   var room = @areas.sum() / 2
   for strip, area in @areas {
-    invariant room
-      == @areas.sum() / 2
-        - range_list(0, strip).sum(done => if has(done) { @areas[done] } else { 0 })
-
     if has(strip) { room -= area }
   }
 

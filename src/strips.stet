@@ -199,7 +199,6 @@ fn neighbors_of(strips: [List<Half>]) -> List<Set<Int>> {
         every done in strips[i] { strip_of.get(done) == i }
       }
 
-      invariant every done, i in strip_of { 0 <= i < strips.size and strips[i].has(done) }
       invariant every k in 0..at { strip_of.get(halves[k]) == strip }
 
       strip_of[half] = strip

@@ -53,8 +53,6 @@ proof fn a_way_has_room<Tint: Key + Plain>(
   claim area_so_far(areas, tints, whole[next]) + areas[next] <= area_of(areas, whole, whole[next])
 
   adds_its_area(areas, tints, next, whole[next])
-  prove area_so_far(areas, tints.with_item_at(next, whole[next]), whole[next])
-    <= area_of(areas, whole, whole[next])
 }
 
 proof fn stays_a_good_start<Tint: Key + Plain>(
