@@ -111,7 +111,7 @@ These are only tested:
 - **The printed puzzle and key** are the ones that were made. Tests read small ones back from the SVG, and solve them again by a separate, exhaustive search.
 - **What a reader needs can be seen.** The sides of the panes stand out from the paper, and the key's lines, or their thread, from every shade of its glass, and all are wide enough to print. Each digit is in type of at least 6 points, stands out from its disc, and lies inside it. Tests work this out from the SVG's sizes and colors, and accept any colors with enough contrast. No test renders the SVG.
 - **The printed glass.** Each triangle lies beside its line, and neighboring strips get different colors. The usual six are well apart.
-- **`--tints`.** The list is read rightly or refused, the printed glass is flat and has just its colors, and none takes over the window. A key is tinted a second time only if it has to be, and that search ends soon, even in the largest window. Nothing else on any page changes, but for the thread. Two colors are refused only if no way of using them works, which tests check by trying every way in small windows.
+- **`--tints`.** The list is read rightly or refused, the printed glass is flat and has just its colors, and none takes over the window. A key is tinted a second time only if it has to be, and that search ends soon in the windows tried, which go up to 100 × 100. Nothing else on any page changes, but for the thread. Two colors are refused only if no way of using them works, which tests check by trying every way in small windows.
 - **`--out`.** A name with a wrong ending is refused, and a file with no place to go is reported before the puzzle is made. A refused or killed run leaves the old file, and no new one. Links, pipes and `/dev/stdout` get the output once.
 - **The bare puzzle shows nothing of its answer.** But for its numbers and its seed, its file is the same, byte for byte, as that of another puzzle with the same options. Anyone who has this program can print the key from that seed.
 - **A seed always makes the same puzzle.** The printed numbers and lines are pinned for every shape and level at the default size, for each level at a full page's, and for a few other sizes up to a poster's. slow/largest.sh, which is run by hand, pins three windows at the limit, and checks that their steps draw their keys.

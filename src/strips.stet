@@ -208,6 +208,7 @@ fn neighbors_of(strips: [List<Half>]) -> List<Set<Int>> {
   List.filled_by(strips.size, strip => across_from(strips, strip_of, strip))
 }
 
+// One strip's neighbors. `strip_of` gives the strip that each half is in.
 fn across_from(strips: [List<Half>], strip_of: Map<Half, Int>, strip: Int) -> Set<Int> {
   proved require 0 <= strip < strips.size
   proved require every half, i in strip_of { 0 <= i < strips.size and strips[i].has(half) }
