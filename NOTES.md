@@ -6,36 +6,44 @@
 3. A puzzle has exactly one answer, and a reader can reach it without guessing.
 4. A medium or hard puzzle can't be finished by counting alone, nor a hard one by counting and avoiding loops.
 5. The bare puzzle shows nothing of its answer.
-6. In the key, each strip has one tint, and two strips that share a line have different tints.
-7. The same options and seed make the same puzzle, so a key that's printed later still fits.
-8. A window whose columns times rows is over 10000 is refused at once, before any work that grows with its size.
+6. The same options and seed always give the same output, so a key that's printed later still fits. `--tints` changes only how the key is colored, and never a number or a line.
+7. In the key, each strip has one tint, and two strips that share a line have different tints. With `--tints`, the glass shows no color but those listed.
+8. With three or more tints, none fills over half of a key's glass, unless every way of tinting its strips that keeps rule 7 and uses all the tints that it can gives one that much.
 9. What a reader needs can be seen on the page: the panes and numbers of a puzzle, and the lines of a key. The colors are otherwise free to change.
 10. Every step follows, for the reason that it gives, from the numbers and the earlier lines. Together the steps draw each line of the key exactly once.
 11. A hint shows nothing of later steps, and all of it can be read, even in black and white.
-12. With `--tints`, the glass shows no color but those listed.
-13. Tints never change a puzzle's numbers or which lines it has, and the same command always gives the same picture.
-14. `--tints` changes nothing but the key. Without it, no picture or list of steps is affected.
-15. A run that's refused, or stopped while its puzzle is being made, leaves the old file as it was, and no new one.
-16. With three or more tints, none fills over half of a key's glass, unless every way of tinting its strips that keeps rules 6 and 12 and uses all the tints that it can gives one that much.
+12. A window whose columns times rows is over 10000 is refused at once, before any work that grows with its size.
+13. `--out` replaces its file whole or not at all. A run that's refused, or stopped while its puzzle is being made, leaves the old file as it was, and no new one.
 
 ## Other rules
+
+### Refusals
+- A run with several faults reports the first in this order, with the exit code in brackets:
+  1. an option that's wrong in itself, or a window over the limit (2)
+  2. a `--tints` list that can't be read, or has just one color (2)
+  3. an `--out` with a wrong ending (2)
+  4. a window with no room for its level (1)
+  5. an `--out` with no place to go (3)
+  6. once the puzzle is made, two colors that don't suit its key, and then a `--step` past the last (2)
+  7. a failure in writing (3)
+- A window has no room only if it has no puzzle of the chosen level, for any seed. That's a medium or hard window that's one pane wide or tall, and a medium gothic 3 × 2, where no loop fits. An easier puzzle is never passed off instead.
+- An `--out` also has no place to go if it's a file that may not be replaced, a link that can't be followed, or a name that the system rejects. A pipe or a device isn't opened until the output is ready.
+- The first item of `--tints` that's empty or isn't a color is reported, even if the list is also too long. A space in an item makes it no color.
+
+### Puzzles
 - A puzzle keeps only the numbers that its level's steps need. Medium and hard ones lose their giveaways, such as 0 and 4, first, unless the window is so tiny that 1,000 tries at that miss the level.
+- A gothic or arched window that's too low for its arch gets a flatter one. A rose is a circle only if its columns and rows are equal, and otherwise has two round ends and straight sides.
+- A key, steps or a hint with no `--seed` is for a new puzzle.
+
+### Keys
 - The answer is chosen so that its strips wind like ribbons, and seldom fold into blots of one tint. A strip that bends around a line's loose end has the same tint on both sides of that line.
 - Each strip takes the least used tint that its neighbors leave free. Only if that puts one over half, and another way doesn't, is the key tinted again, and then any of its strips may change.
+- A color that's listed twice in `--tints`, however it's spelled, is one tint. Both items count toward the limit of 12.
+- If any listed color has a contrast of under 2 to 1 with the lead, all of the key's lines and its rim get a white thread down their middle. They keep their width, so they cover no more of the glass.
 - The key repeats the puzzle's numbers, in smaller discs.
-- A window within the limit is refused only if it has no puzzle of the chosen level, and then at once and for every seed. That's a medium or hard window that's one pane wide or tall, and a medium gothic 3 × 2, where no loop fits. An easier puzzle is never passed off instead.
-- A window that's over the limit and also has no room for its level is a wrong option, and exits with 2.
-- A gothic or arched window that's too low for its arch gets a flatter one. A rose is a circle only if its columns and rows are equal, and otherwise has two round ends and straight sides.
+
+### Steps and hints
 - Of the hard steps on offer, one that needs the fewest rounds of pairing is taken, and of those the first number's in reading order.
 - A hard step is always worded "Panes … give one line". Wherever "Pane B7 slants like pane A7" would hold, there's a step of that other form that rests on fewer pairs.
 - A pair names every number at the ends of its shared side, even if one of them would do.
 - A hint marks the numbers and panes in its step's pairs too. A loop step names neither, so its hint has only its line.
-- A `--step` past the last is only known once the puzzle is made, so it's refused after that, and a window with no room still exits with 1.
-- A key, steps or a hint with no `--seed` is for a new puzzle.
-- A color that's listed twice in `--tints`, however it's spelled, is one tint. Both items count toward the limit of 12.
-- The first item of `--tints` that's empty or isn't a color is reported, even if the list is also too long. A space in an item makes it no color.
-- One tint is refused at once. Two are refused only if this puzzle's strips need three, which is known once it's made, so a window with no room still exits with 1. Either is refused whatever `--show` is.
-- If any listed color has a contrast of under 2 to 1 with the lead, all of the key's lines and its rim get a white thread down their middle. They keep their width, so they cover no more of the glass.
-- `--out` replaces its file whole, or leaves it as it was.
-- Refusals come in this order: a wrong option that's known at once (2), a window with no room (1), an `--out` with no place to go (3), and then a `--step` past the last or two colors that don't suit the key (2).
-- An `--out` also has no place to go if it's a file that may not be replaced, a link that can't be followed, or a name that the system rejects. A pipe or a device isn't opened until the output is ready.
