@@ -7,14 +7,40 @@ import server/scenarios {
 }
 import ./legible
 import ./model { Picture, picture }
+import ./palette { Rgb }
 import ./printed { Panel }
+import ./samples
 import ./sheet { Show }
 import ./worked
 
 const small = "--columns 4 --rows 4"
 
 fn with_tool(scene: fn()) {
-  scenarios.run(main, autostart: false, files: [("old.svg", "an earlier picture")], scene)
+  scenarios.run(
+    main,
+    autostart: false,
+    files: [("old.svg", "an earlier picture"), ("old.txt", "earlier steps")],
+    scene,
+  )
+}
+
+// The run is refused with this exit code, and neither makes nor changes a file.
+fn refusal_of(arguments: Str, exit_code: Int) -> Text {
+  before = main_host().edit_disk(disk => copy disk.files)
+  refusal = run_command(arguments)
+  expect refusal.exit_code == exit_code and refusal.stdout == ""
+  expect main_host().edit_disk(disk => copy disk.files) == before
+  refusal.stderr
+}
+
+// The run exits with 2 and says all of these words, whether it would print, replace a file or make
+// one.
+fn check_wrong_option(options: Str, words: [Str]) {
+  ending = if options.contains("--show steps") { "txt" } else { "svg" }
+  for out in ["", " --out old.{ending}", " --out new.{ending}"] {
+    message = refusal_of("{options}{out}", 2)
+    expect words.all(word => message.contains(word))
+  }
 }
 
 test "the seed in a caption makes the same picture again" with scenarios {
@@ -115,8 +141,7 @@ test "the options in a puzzle's caption print the key that answers it" with scen
 
 test "the command prints the sheet that's asked for, and nothing else" with scenarios {
   show = each(Show.all)
-  var rng = random.new(7)
-  expected = sheet.draw(maker.make(Window(:gothic, 4, 4), :medium, edit rng), 7, show)
+  expected = sheet.draw(samples.made(Window(:gothic, 4, 4), :medium, 7), 7, show)
   with_tool(() => {
     expect run_command("{small} --seed 7 --show {show.name}") == CommandResult { stdout: expected }
     expect run_command("{small} --seed 7 --show {show.name} --out old.svg") == CommandResult {}
@@ -189,19 +214,9 @@ const too_large: List<Text> = [
   "--rows 99999999999999999999",
 ]
 
-fn check_too_large(options: Str) {
-  for out in ["", " --out old.svg", " --out big.svg"] {
-    refusal = run_command("{options}{out}")
-    expect refusal.exit_code == 2 and refusal.stdout == ""
-    expect refusal.stderr.contains("10000")
-  }
-
-  expect read_file("old.svg") == "an earlier picture" and read_file("big.svg") is none
-}
-
 test "a window that's too large is a wrong option, and nothing is saved" with scenarios {
   with_tool(() => {
-    for options in too_large { check_too_large(options) }
+    for options in too_large { check_wrong_option(options, ["10000"]) }
   })
 }
 
@@ -218,8 +233,8 @@ test "any window over the limit is refused, whatever its shape, level and seed" 
   shortest = 10_000 / side + 1
   with_tool(() => {
     for other_side in [shortest, shortest + excess] {
-      check_too_large("--columns {side} --rows {other_side} {others}")
-      check_too_large("--columns {other_side} --rows {side} {others}")
+      check_wrong_option("--columns {side} --rows {other_side} {others}", ["10000"])
+      check_wrong_option("--columns {other_side} --rows {side} {others}", ["10000"])
     }
   })
 }
@@ -261,9 +276,7 @@ test "a window at the limit can still be refused for having no room" with scenar
 test "a wrong option is refused by name" with scenarios {
   with_tool(() => {
     for wrong in ["--columns 0", "--rows 65536", "--seed -1", "--shape star", "--level evil"] {
-      refusal = run_command(wrong)
-      expect refusal.exit_code == 2 and refusal.stdout == ""
-      expect refusal.stderr.contains(wrong.cut(' ').0)
+      check_wrong_option(wrong, [wrong.cut(' ').0])
     }
   })
 }
@@ -412,20 +425,10 @@ test "a hint is for the first step of the kind that its level adds" with scenari
   })
 }
 
-fn check_wrong_step(options: Str, message: Str) {
-  for out in ["", " --out old.svg", " --out new.svg"] {
-    refusal = run_command("{options}{out}")
-    expect refusal.exit_code == 2 and refusal.stdout == ""
-    expect refusal.stderr.contains("--step") and refusal.stderr.contains(message)
-  }
-
-  expect read_file("old.svg") == "an earlier picture" and read_file("new.svg") is none
-}
-
 test "a step that's past the last is refused, with the number of steps" with scenarios {
   with_tool(() => {
     for number in ["13", "10001", "99999999999999999999"] {
-      check_wrong_step("{twelve_steps} --show hint --step {number}", "at most 12,")
+      check_wrong_option("{twelve_steps} --show hint --step {number}", ["--step", "at most 12,"])
     }
   })
 }
@@ -433,12 +436,12 @@ test "a step that's past the last is refused, with the number of steps" with sce
 test "a step below 1, or without --show hint, is refused" with scenarios {
   with_tool(() => {
     for number in ["0", "-1", "-99999999999999999999"] {
-      check_wrong_step("{twelve_steps} --show hint --step {number}", "at least 1")
+      check_wrong_option("{twelve_steps} --show hint --step {number}", ["--step", "at least 1"])
     }
 
-    check_wrong_step("{twelve_steps} --show hint --step first", "")
+    check_wrong_option("{twelve_steps} --show hint --step first", ["--step"])
     for show in ["", "--show both", "--show puzzle", "--show key", "--show steps"] {
-      check_wrong_step("--seed 7 --step 3 {show}", "--show hint")
+      check_wrong_option("--seed 7 --step 3 {show}", ["--step", "--show hint"])
     }
   })
 }
@@ -446,7 +449,7 @@ test "a step below 1, or without --show hint, is refused" with scenarios {
 test "the old refusals apply to steps and hints" with scenarios {
   show = each("--show steps", "--show hint", "--show hint --step 2")
   with_tool(() => {
-    check_too_large("--columns 101 --rows 100 {show}")
+    check_wrong_option("--columns 101 --rows 100 {show}", ["10000"])
     expect run_command("--columns 1 --level hard {show}") == run_command("--columns 1 --level hard")
     expect run_command("{small} {show} --out missing/a") == CommandResult {
       exit_code: 3,
@@ -464,8 +467,17 @@ test "the help describes steps and hints" with scenarios {
 
 const autumn = "d9480f,f2b705,6a994e,fdf0d5"
 
-const twelve_tints =
-  "#E6194B,#3cb44b,FFE119,4363d8,f58231,b565d8,42d4f4,ffffff,bfef45,fabed4,469990,9A6324"
+const twelve_tints = spelled_every_way(samples.twelve_colors)
+
+// A list for --tints, with and without a #, and in both cases.
+fn spelled_every_way(colors: [Rgb]) -> Text {
+  items = List.filled_by(colors.size, at => {
+    digits = if at % 2 == 0 { colors[at].hex(6).upper_ascii() } else { colors[at].hex(6) }
+    if at % 4 < 2 { "#{digits}" } else { digits }
+  })
+
+  items.join(",")
+}
 
 // The glass has each color of this list, and no other.
 fn check_tints(page: Panel, list: Str) {
@@ -486,9 +498,7 @@ test "--tints colors the key's strips, and leaves the bare puzzle beside it alon
       (saved_sheet("--seed 7 --tints {autumn}", "autumn.svg"), saved_sheet("--seed 7", "usual.svg"))
     check_tints(tinted, autumn)
     expect tinted.find("glass", "path").size == 25
-    expect tinted.elements.filter(element => element.layer != "glass") == usual.elements.filter(
-      element => element.layer != "glass" and element.name is not "defs" | "radialGradient" | "stop"
-    )
+    expect tinted.elements.filter(element => element.layer != "glass") == usual.without_tints()
     expect run_command("--seed 7 --tints {autumn}").stdout == read_file("autumn.svg")
     expect tinted_key("--seed 7", autumn).picture() == printed_key("--seed 7")
   })
@@ -521,13 +531,8 @@ test "--tints changes nothing in a bare puzzle, its steps or a hint" with scenar
 }
 
 fn check_wrong_tints(options: Str, message: Str) {
-  write_file("old.txt", "earlier steps")
   for show in Output.all {
-    ending = if show is :steps { "txt" } else { "svg" }
-    for out in ["", " --out old.{ending}", " --out new.{ending}"] {
-      refusal = refusal_of("{options} --show {show.name}{out}", 2)
-      expect refusal.contains("--tints") and refusal.contains(message)
-    }
+    check_wrong_option("{options} --show {show.name}", ["--tints", message])
   }
 }
 
@@ -570,15 +575,6 @@ test "the help describes --tints, with an example" with scenarios {
     help = run_command("--help").stdout
     expect ["--tints LIST", "--tints {autumn}", "12 colors"].all(words => help.contains(words))
   })
-}
-
-// The run is refused with this exit code, and neither makes nor changes a file.
-fn refusal_of(arguments: Str, exit_code: Int) -> Text {
-  before = main_host().edit_disk(disk => copy disk.files)
-  refusal = run_command(arguments)
-  expect refusal.exit_code == exit_code and refusal.stdout == ""
-  expect main_host().edit_disk(disk => copy disk.files) == before
-  refusal.stderr
 }
 
 fn check_wrong_name(arguments: Str) {
@@ -725,14 +721,6 @@ test "a full disk shows only in writing, and leaves the old file" with scenarios
   })
 }
 
-// How many half panes each color of a saved key fills.
-fn areas_in(key: Panel) -> List<Int> {
-  key.glass()
-    .group_by(piece => copy piece.colors)
-    .values()
-    .map(pieces => pieces.sum(piece => Int(piece.triangles.size)))
-}
-
 test "one of three colors doesn't take over a key that can do without" with scenarios {
   (options, half) = each(
     ("--columns 6 --rows 8 --level easy --seed 773", 40),
@@ -742,8 +730,8 @@ test "one of three colors doesn't take over a key that can do without" with scen
   with_tool(() => {
     key = tinted_key(options, "d9480f,f2b705,6a994e")
     expect key.picture() == printed_key(options)
-    expect areas_in(key).sum() == 2 * half
-    expect areas_in(key).all(area => area <= half)
+    expect key.tint_areas().sum() == 2 * half
+    expect key.tint_areas().all(area => area <= half)
   })
 }
 

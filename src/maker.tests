@@ -1,11 +1,7 @@
 import ./board
 import ./model { picture, picture_of }
 import ./outline { Shape }
-
-fn made(window: Window, level: Level, seed: Int) -> Design {
-  var rng = random.new(seed)
-  make(window, level, edit rng)
-}
+import ./samples { made }
 
 type Small = Int where 4 <= it <= 6
 

@@ -160,6 +160,21 @@ pub fn Panel.glass(self) -> List<Piece> {
   })
 }
 
+// How many half panes each tint of the glass fills.
+pub fn Panel.tint_areas(self) -> List<Int> {
+  @glass()
+    .group_by(piece => copy piece.colors)
+    .values()
+    .map(pieces => pieces.sum(piece => Int(piece.triangles.size)))
+}
+
+// Every element but the glass and its gradients.
+pub fn Panel.without_tints(self) -> List<Element> {
+  @elements.filter(element => {
+    element.layer != "glass" and element.name is not "defs" | "radialGradient" | "stop"
+  })
+}
+
 // The colors of the first gradient that a fill such as "url(#ruby)" names, or a flat fill's own.
 fn Panel.colors(self, fill: Str) -> List<Text> {
   if fill.starts_with("#") { return [fill] }

@@ -1,11 +1,18 @@
-// Puzzles for tests to work on.
+// Puzzles and colors for tests to work on.
 import random
 import ./board
 import ./maker { Design }
 import ./model
+import ./palette { Rgb }
 import ./puzzle { Puzzle, lines_at }
 import ./solver { Level }
 import ./window { Window }
+
+// As many as a palette may have. None is dark enough to hide the lines.
+pub const twelve_colors: List<Rgb> = [
+  0xe6194b, 0x3cb44b, 0xffe119, 0x4363d8, 0xf58231, 0xb565d8, 0x42d4f4, 0xffffff, 0xbfef45,
+  0xfabed4, 0x469990, 0x9a6324,
+]
 
 // A puzzle with about half of its numbers, which may well have several answers.
 pub fn loose_puzzle(window: Window, seed: Int) -> Puzzle {

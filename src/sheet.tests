@@ -6,7 +6,7 @@ import ./outline { Shape }
 import ./pair { Pair, Pairing }
 import ./palette { Rgb }
 import ./printed { Element, Panel }
-import ./samples { made }
+import ./samples { made, twelve_colors }
 import ./solver { Level }
 import ./step { Count }
 import ./window { Diagonal }
@@ -205,30 +205,15 @@ test "a palette's glass is flat, and has all of its colors that there are strips
   expect used.size == min(Set.of(listed).size, pieces.size)
 }
 
-const twelve_colors: List<Rgb> = [
-  0xe6194b, 0x3cb44b, 0xffe119, 0x4363d8, 0xf58231, 0xb565d8, 0x42d4f4, 0xffffff, 0xbfef45,
-  0xfabed4, 0x469990, 0x9a6324,
-]
-
 test "no color of a palette takes over the window" {
   design = made(Window(each(Shape.all), 10, 15), :easy, each(1, 2, 3))
   for count in 3..=12 {
-    pieces = Panel(draw(design, 1, :key, palette_of(twelve_colors[..count]))).glass()
-    var areas = Map<Text, Int>()
-    for piece in pieces {
-      areas.get_or_insert(piece.colors[0], 0) += piece.triangles.size
-    }
+    areas = Panel(draw(design, 1, :key, palette_of(twelve_colors[..count]))).tint_areas()
 
     // None has more than an even share and an eighth of the window.
-    whole = areas.values().sum()
-    expect areas.size == count and areas.all((_, area) => area <= whole / count + whole / 8)
+    whole = areas.sum()
+    expect areas.size == count and areas.all(area => area <= whole / count + whole / 8)
   }
-}
-
-fn without_tints(page: Str) -> List<Element> {
-  printed.elements(page)
-    .filter(element => element.name is not "defs" | "radialGradient" | "stop")
-    .filter(element => element.layer != "glass")
 }
 
 test "a palette with no dark color changes nothing but the glass" {
@@ -236,7 +221,8 @@ test "a palette with no dark color changes nothing but the glass" {
   own = palette_of(twelve_colors)
   expect draw(design, 1, :puzzle, own) == draw(design, 1, :puzzle)
   for show in [Show.key, Show.both] {
-    expect without_tints(draw(design, 1, show, own)) == without_tints(draw(design, 1, show))
+    expect Panel(draw(design, 1, show, own)).without_tints()
+      == Panel(draw(design, 1, show)).without_tints()
   }
 }
 
@@ -244,10 +230,10 @@ test "a dark color adds a thread to the key, and changes nothing else but the gl
   design = made(Window(each(Shape.all), 5, 6), :hard, 1)
   own = palette_of([0xffffff, 0xf2b705, each(0, 0x26242b, 0x1b2a49, 0x5c0a1e)])
   expect draw(design, 1, :puzzle, own) == draw(design, 1, :puzzle)
-  marked = without_tints(draw(design, 1, :both, own))
+  marked = Panel(draw(design, 1, :both, own)).without_tints()
   expect marked.count(element => element.layer == "thread") == 1
   expect marked.filter(element => element.layer != "thread")
-    == without_tints(draw(design, 1, :both))
+    == Panel(draw(design, 1, :both)).without_tints()
 }
 
 test "the lines can be seen on any shade of gray, or of a pure hue" {

@@ -4,6 +4,16 @@ set -e
 
 . "$(dirname "$0")/helpers.sh"
 
+# Runs a command, which has to exit with this code and print nothing. Its message is in refusal.txt.
+exits_with() {
+  expected=$1
+  shift
+  status=0
+  "$@" > output.txt 2> refusal.txt || status=$?
+  [ $status = "$expected" ]
+  [ ! -s output.txt ]
+}
+
 "$PROGRAM" --seed 7 > printed.svg
 "$PROGRAM" --seed 7 --out saved.svg
 cmp printed.svg saved.svg
@@ -12,17 +22,12 @@ grep -q 'medium · gothic 10 × 15 · seed 7' saved.svg
 "$PROGRAM" --help | grep -q usage
 
 # A window with no room for its level is refused at once, however long it is.
-status=0
-timeout 20 "$PROGRAM" --columns 1 --rows 10000 2> refusal.txt || status=$?
-[ $status = 1 ]
+exits_with 1 timeout 20 "$PROGRAM" --columns 1 --rows 10000
 grep -q 'at least 3 columns and 3 rows' refusal.txt
 
 # So is one that's over the limit, and nothing is printed or saved.
 for size in '--columns 101 --rows 100' '--columns 10000 --rows 10000' '--columns 65535 --rows 65535'; do
-  status=0
-  timeout 20 "$PROGRAM" $size --out saved.svg > output.txt 2> refusal.txt || status=$?
-  [ $status = 2 ]
-  [ ! -s output.txt ]
+  exits_with 2 timeout 20 "$PROGRAM" $size --out saved.svg
   grep -q 10000 refusal.txt
   cmp printed.svg saved.svg
 done
@@ -32,17 +37,13 @@ largest='--columns 100 --rows 100 --seed 3'
 mkdir keys
 cp printed.svg keys/old.svg
 for out in nodir/poster.svg nodir/ saved.svg/poster.svg keys keys/; do
-  status=0
-  timeout 20 "$PROGRAM" $largest --out $out 2> refusal.txt || status=$?
-  [ $status = 3 ]
+  exits_with 3 timeout 20 "$PROGRAM" $largest --out $out
   grep -q "\"$out\"" refusal.txt
 done
 
 # One that's killed while it's being made leaves the old file, and no other.
 for out in keys/old.svg keys/new.svg; do
-  status=0
-  timeout -s KILL 1 "$PROGRAM" $largest --out $out || status=$?
-  [ $status = 137 ]
+  exits_with 137 timeout -s KILL 1 "$PROGRAM" $largest --out $out
   [ "$(ls -A keys)" = old.svg ]
   cmp printed.svg keys/old.svg
 done
