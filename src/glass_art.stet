@@ -4,6 +4,7 @@ import markup
 import ./grid_art { corner_point }
 import ./palette { Palette, Rgb }
 import ./strips { Half }
+import ./tinting
 import ./window { Diagonal, Slant, Window }
 
 const lead_color: Rgb = 0x26242b
@@ -25,7 +26,7 @@ table shades(tint: Tint) -> (Literal, Literal) {
 
 pub fn glass(window: Window, lines: [Slant?], palette: Palette?) -> Html {
   own = palette else return shaded_glass(window, lines)
-  pieces = strips.tinted(window, lines, own.colors)
+  pieces = tinting.tinted(window, lines, own.colors)
     .map(strip => { piece(window, strip.halves, "#{strip.tint.hex(6)}") })
 
   """
@@ -34,7 +35,7 @@ pub fn glass(window: Window, lines: [Slant?], palette: Palette?) -> Html {
 }
 
 fn shaded_glass(window: Window, lines: [Slant?]) -> Html {
-  tinted = strips.tinted(window, lines, Tint.all) catch _ { panic("six tints are enough") }
+  tinted = tinting.tinted(window, lines, Tint.all) catch _ { panic("six tints are enough") }
   pieces = tinted.map(strip => piece(window, strip.halves, "url(#{strip.tint.name})"))
   """
     <defs>{Tint.all.map(gradient)}</defs>

@@ -10,7 +10,7 @@ import ./palette { Palette }
 import ./sheet
 import ./solver { Level }
 import ./step { Step }
-import ./strips
+import ./tinting
 import ./walkthrough
 import ./window { Length, Window, max_area }
 
@@ -73,7 +73,7 @@ fn wrong_ending(name: Str, show: Output) -> Text? {
 fn render(design: Design, seed: u64, options: Options, tints: Palette?) -> Text {
   // One set of options serves every page, so colors that don't suit the key are refused for all.
   if tints is some(own) {
-    _ = strips.tinted(design.puzzle.window, design.key, own.colors)
+    _ = tinting.tinted(design.puzzle.window, design.key, own.colors)
   }
 
   match options.show {
@@ -131,7 +131,7 @@ fn main() -> u8 {
     return io.report(2, match e {
       NoSuchStep { step_count } =>
         "diagonals: --step may be at most {step_count}, this puzzle's number of steps"
-      strips.TooFewTints {} =>
+      tinting.TooFewTints {} =>
         "diagonals: --tints: strips that share a line differ, so this key needs 3 different colors"
     })
   }
