@@ -1,27 +1,22 @@
 // Searches for a way to tint a key's strips in which no tint has over half of the glass.
-part proofs/spread
-
-// Each strip's area, and the others that it shares a line with.
-pub data Layout { areas: List<Size>, neighbors: List<Set<Int>> }
+part of tinting
 
 // Returns `first` itself if it's within half already, or if no other way is.
-pub fn within_half<Tint: Key + Plain>(
+fn within_half<Tint: Key + Plain>(
   layout: Layout,
   choices: [Tint],
   first: List<Tint>,
 ) -> List<Tint> {
-  proved require is_mutual(layout) and keeps_rules(layout, choices, first)
+  proved require is_mutual(layout) and fits_layout(layout, choices, first)
 
-  claim keeps_rules(layout, choices, result)
+  claim fits_layout(layout, choices, result)
   claim result == first
     or (is_within_half(layout.areas, choices, result)
       and not is_within_half(layout.areas, choices, first))
-  claim is_within_half(layout.areas, choices, result) or every other: List<Tint> {
-    not (keeps_rules(layout, choices, other) and is_within_half(layout.areas, choices, other))
-  }
+  claim is_within_half(layout.areas, choices, result) or is_forced_over_half(layout, choices)
 
   if choices.all(tint => layout.room_beside(strip => first[strip] == tint) >= 0) { return first }
-  finished(layout, choices, List.filled<Tint?>(first.size, none)) else first
+  search_from(layout, choices, List.filled<Tint?>(first.size, none)) else first
 }
 
 // How much more a tint may fill, if it has these strips.
@@ -37,12 +32,16 @@ fn Layout.room_beside(self, has: fn(Int) -> Bool) -> Int {
   room
 }
 
-// Tints the remaining strips, if there's any way to.
-fn finished<Tint: Key + Plain>(layout: Layout, choices: [Tint], tints: List<Tint?>) -> List<Tint>? {
+// Tries every way to tint the remaining strips, and returns the first that's within half.
+fn search_from<Tint: Key + Plain>(
+  layout: Layout,
+  choices: [Tint],
+  tints: List<Tint?>,
+) -> List<Tint>? {
   proved require is_mutual(layout) and is_good_start(layout, choices, tints)
 
   claim if result is some(whole) {
-    keeps_rules(layout, choices, whole) and is_within_half(layout.areas, choices, whole)
+    fits_layout(layout, choices, whole) and is_within_half(layout.areas, choices, whole)
   }
 
   claim if result is none {
@@ -99,7 +98,7 @@ fn finished<Tint: Key + Plain>(layout: Layout, choices: [Tint], tints: List<Tint
       }
     }
 
-    if finished(layout, choices, trial) is some(whole) { return whole }
+    if search_from(layout, choices, trial) is some(whole) { return whole }
   }
 
   none
@@ -110,44 +109,5 @@ fn uses_all<Tint: Key + Plain>(choices: [Tint], tints: [Tint]) -> Bool {
 
   choices.all(tint => tints.has(tint)) or every i, one in tints {
     every j, other in tints { i == j or one != other }
-  }
-}
-
-// No choice has over half of the area.
-pub spec fn is_within_half<Tint: Exact>(areas: [Size], choices: [Tint], tints: [Tint]) -> Bool {
-  tints.size == areas.size
-    and every tint in choices { 2 * area_of(areas, tints, tint) <= areas.sum() }
-}
-
-spec fn area_of<Tint: Exact>(areas: [Size], tints: [Tint], tint: Tint) -> Int {
-  range_list(0, areas.size)
-    .sum(at => if at < tints.size and tints[at] == tint { areas[at] } else { 0 })
-}
-
-// Each strip has one of the choices, neighbors differ, and as many choices are used as can be.
-pub spec fn keeps_rules<Tint: Exact>(layout: Layout, choices: [Tint], tints: [Tint]) -> Bool {
-  tints.size == layout.neighbors.size
-    and (every tint in tints { choices.has(tint) })
-    and (every i, one in tints {
-      every j, other in tints {
-        if layout.neighbors[i].has(j) { one != other }
-      }
-    })
-    and uses_all_it_can(choices, tints)
-}
-
-// Every choice is used, unless there are so few strips that no two have the same one.
-pub spec fn uses_all_it_can<Tint: Exact>(choices: [Tint], tints: [Tint]) -> Bool {
-  (every tint in choices { tints.has(tint) }) or every i, one in tints {
-    every j, other in tints { i == j or one != other }
-  }
-}
-
-// Each strip is a neighbor of its neighbors, and not of itself.
-pub spec fn is_mutual(layout: Layout) -> Bool {
-  layout.areas.size == layout.neighbors.size and every i, others in layout.neighbors {
-    every j in others {
-      0 <= j < layout.neighbors.size and j != i and layout.neighbors[j].has(i)
-    }
   }
 }

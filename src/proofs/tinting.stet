@@ -1,5 +1,51 @@
-// Why the search misses no way to stay within half.
-part of spread
+// Why the tints that are chosen keep the rules, and the search misses no way to stay within half.
+part of tinting
+
+// `is_tinting`, as the first try and the search see it. They know of neighbors, and not of lines or
+// triangles, which keeps their proofs small. `rules_agree` proves that the two say the same.
+spec fn fits_layout<Tint: Exact>(layout: Layout, choices: [Tint], tints: [Tint]) -> Bool {
+  tints.size == layout.neighbors.size
+    and uses_only(choices, tints)
+    and uses_all_it_can(choices, tints)
+    and every i, one in tints {
+      every j, other in tints {
+        if layout.neighbors[i].has(j) { one != other }
+      }
+    }
+}
+
+spec fn is_forced_over_half<Tint: Key + Plain>(layout: Layout, choices: [Tint]) -> Bool {
+  every tints: List<Tint> {
+    not (fits_layout(layout, choices, tints) and is_within_half(layout.areas, choices, tints))
+  }
+}
+
+// Each strip is a neighbor of its neighbors, and not of itself.
+spec fn is_mutual(layout: Layout) -> Bool {
+  layout.areas.size == layout.neighbors.size and every i, others in layout.neighbors {
+    every j in others {
+      0 <= j < layout.neighbors.size and j != i and layout.neighbors[j].has(i)
+    }
+  }
+}
+
+proof fn rules_agree<Tint: Key + Plain>(strips: [List<Half>], layout: Layout, choices: [Tint]) {
+  require layout.areas.size == layout.neighbors.size == strips.size
+  require every i, one in strips {
+    every j, other in strips {
+      layout.neighbors[i].has(j) == (i != j and share_line(one, other))
+    }
+  }
+
+  require every others in layout.neighbors {
+    every j in others { 0 <= j < strips.size }
+  }
+
+  claim is_mutual(layout)
+  claim every tints: List<Tint> {
+    is_tinting(strips, choices, tints) == fits_layout(layout, choices, tints)
+  }
+}
 
 spec fn area_so_far<Tint: Exact>(areas: [Size], tints: [Tint?], tint: Tint) -> Int {
   range_list(0, areas.size)
@@ -26,7 +72,7 @@ spec fn is_way_to_finish<Tint: Exact>(
   tints: [Tint?],
   whole: [Tint],
 ) -> Bool {
-  keeps_rules(layout, choices, whole)
+  fits_layout(layout, choices, whole)
     and is_within_half(layout.areas, choices, whole)
     and tints.size == whole.size
     and every at, tint in tints { tint is none or tint == whole[at] }
