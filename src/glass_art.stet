@@ -2,9 +2,9 @@
 import colors
 import markup
 import ./grid_art { corner_point }
+import ./maker { Design }
 import ./palette { Palette, Rgb }
-import ./strips { Half }
-import ./tinting
+import ./tinting { Strip }
 import ./window { Diagonal, Slant, Window }
 
 const lead_color: Rgb = 0x26242b
@@ -12,10 +12,31 @@ const lead_color: Rgb = 0x26242b
 // The lead hardly shows on a flat color that has less contrast with it, by WCAG's measure.
 const min_lead_contrast = 2.0
 
-type Tint = cobalt | amber | ruby | emerald | sky | violet
+type Hue = cobalt | amber | ruby | emerald | sky | violet
+
+// The usual glass is shaded, and a palette's is flat.
+type Tint = shaded(Hue) | flat(Rgb)
+
+// A key's strips, tinted and ready to draw.
+pub type Glass { choices: List<Tint>, strips: List<Strip<Tint>> }
+
+pub fn usual_glass(design: Design) -> Glass {
+  tinted_glass(design, Hue.all.map(hue => Tint.shaded(hue))) catch _ {
+    panic("six tints are enough")
+  }
+}
+
+// Fails if the palette has too few colors for this key.
+pub fn own_glass(design: Design, palette: Palette) -> Glass {
+  tinted_glass(design, palette.colors.map(color => Tint.flat(color)))
+}
+
+fn tinted_glass(design: Design, choices: List<Tint>) -> Glass {
+  Glass { choices, strips: tinting.tinted(design.puzzle.window, design.key, choices) }
+}
 
 // Glass is pale where the light comes straight through it, and deeper toward a strip's ends.
-table shades(tint: Tint) -> (Literal, Literal) {
+table shades(hue: Hue) -> (Literal, Literal) {
   :cobalt  => ("#5b93f5", "#1c3fae")
   :amber   => ("#ffe68a", "#f29d12")
   :ruby    => ("#ff7468", "#bd1435")
@@ -24,37 +45,32 @@ table shades(tint: Tint) -> (Literal, Literal) {
   :violet  => ("#cf94ee", "#7433ad")
 }
 
-pub fn glass(window: Window, lines: [Slant?], palette: Palette?) -> Html {
-  own = palette else return shaded_glass(window, lines)
-  pieces = tinting.tinted(window, lines, own.colors)
-    .map(strip => { piece(window, strip.halves, "#{strip.tint.hex(6)}") })
-
+pub fn pieces(window: Window, glass: Glass) -> Html {
+  gradients =
+    glass.choices.filter_map(tint => if tint is :shaded(hue) { gradient(hue) } else { none })
+  defs: Html = if gradients.is_empty() { "" } else { "<defs>{gradients}</defs>\n" }
   """
-    <g class="glass">{pieces}</g>
+    {defs}<g class="glass">{glass.strips.map(strip => piece(window, strip))}</g>
     """
 }
 
-fn shaded_glass(window: Window, lines: [Slant?]) -> Html {
-  tinted = tinting.tinted(window, lines, Tint.all) catch _ { panic("six tints are enough") }
-  pieces = tinted.map(strip => piece(window, strip.halves, "url(#{strip.tint.name})"))
+fn gradient(hue: Hue) -> Html {
+  (pale, deep) = shades(hue)
   """
-    <defs>{Tint.all.map(gradient)}</defs>
-    <g class="glass">{pieces}</g>
-    """
-}
-
-fn gradient(tint: Tint) -> Html {
-  (pale, deep) = shades(tint)
-  """
-    <radialGradient id="{tint.name}" cx="0.45" cy="0.4" r="0.7">
+    <radialGradient id="{hue.name}" cx="0.45" cy="0.4" r="0.7">
     <stop offset="0" stop-color="{pale}"/><stop offset="1" stop-color="{deep}"/>
     </radialGradient>
     """
 }
 
 // A strip is a single path, so that no seam shows between its triangles.
-fn piece(window: Window, halves: [Half], fill: Str) -> Html {
-  triangles = halves.map(half => {
+fn piece(window: Window, strip: Strip<Tint>) -> Html {
+  fill = match strip.tint {
+    :shaded(hue) => "url(#{hue.name})"
+    :flat(color) => "#{color.hex(6)}"
+  }
+
+  triangles = strip.halves.map(half => {
     "M{half.corners(window).map(corner => corner_point(window, corner)).join("L")}z"
   })
 
@@ -82,9 +98,8 @@ fn lead_path(window: Window, lines: [Slant?]) -> Text {
 
 // If a palette has a dark color, a white thread runs down the middle of the lead and the rim. No
 // single ink would show on every palette, but one of these two shows on any color.
-pub fn thread(window: Window, lines: [Slant?], palette: Palette?) -> Html {
-  own = palette else return ""
-  if not own.colors.any(hides_lead) { return "" }
+pub fn thread(window: Window, lines: [Slant?], glass: Glass) -> Html {
+  if not glass.choices.any(tint => tint is :flat(color) and hides_lead(color)) { return "" }
   path = lead_path(window, lines) + grid_art.rim_path(window)
   """
     <path class="thread" fill="none" stroke="#fff" stroke-width="1.3" d="{path}"/>

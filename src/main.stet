@@ -4,6 +4,7 @@ import cli
 import io
 import random
 import ./destination
+import ./glass_art
 import ./maker { Design }
 import ./outline { Shape }
 import ./palette { Palette }
@@ -72,14 +73,11 @@ fn wrong_ending(name: Str, show: Output) -> Text? {
 
 fn render(design: Design, seed: u64, options: Options, tints: Palette?) -> Text {
   // One set of options serves every page, so colors that don't suit the key are refused for all.
-  if tints is some(own) {
-    _ = tinting.tinted(design.puzzle.window, design.key, own.colors)
-  }
-
+  own_glass = tints.map(own => glass_art.own_glass(design, own))
   match options.show {
-    :both => sheet.draw(design, seed, :both, tints)
+    :both => sheet.draw(design, seed, :both, own_glass)
     :puzzle => sheet.draw(design, seed, :puzzle)
-    :key => sheet.draw(design, seed, :key, tints)
+    :key => sheet.draw(design, seed, :key, own_glass)
     :steps => "{sheet.label_of(design, seed)}\n"
       + walkthrough.text(design.puzzle, walkthrough.steps_of(design))
     :hint => {

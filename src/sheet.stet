@@ -2,15 +2,15 @@
 import markup
 import unicode/wrapping
 import ./frame_art
-import ./glass_art
+import ./glass_art { Glass }
 import ./grid_art
 import ./hint_art
 import ./maker { Design }
-import ./palette { Palette }
 import ./puzzle { Puzzle }
 import ./solver
 import ./step { Step }
 import ./svg { px }
+import ./tinting
 import ./walkthrough
 import ./window { Window }
 
@@ -38,10 +38,14 @@ const about_slanting_alike = "Two neighboring panes make a V if their lines meet
   + "If no V fits the numbers, they slant alike, and so do two that a chain of such pairs links. "
   + "Neighbors that slant alike give exactly one line to each end of the side that they share."
 
-// Without a palette, the key's glass has the usual six tints.
-pub fn draw(design: Design, seed: u64, show: Show, palette: Palette? = none) -> Text {
+// Without glass of its own, the key has the usual six tints.
+pub fn draw(design: Design, seed: u64, show: Show, own_glass: Glass? = none) -> Text {
   // A bare sheet is drawn without the code that draws an answer, or the code that finds one.
-  claim if show is :puzzle { glass_art.glass never called and glass_art.lead never called }
+  claim if show is :puzzle {
+    glass_art.pieces never called and glass_art.lead never called
+  }
+
+  claim if show is :puzzle { tinting.tinted never called }
   claim if show is :puzzle {
     grid_art.segment never called and glass_art.thread never called
   }
@@ -54,10 +58,10 @@ pub fn draw(design: Design, seed: u64, show: Show, palette: Palette? = none) -> 
   panels: List<Html> = match show {
     :both => [
       puzzle_panel(design.puzzle, label),
-      svg.moved(width, 0.0, key_panel(design, label, palette)),
+      svg.moved(width, 0.0, key_panel(design, label, own_glass)),
     ]
     :puzzle => [puzzle_panel(design.puzzle, label)]
-    :key => [key_panel(design, label, palette)]
+    :key => [key_panel(design, label, own_glass)]
   }
 
   height = F64(window.rows) + 2.0 * margin + caption_height
@@ -81,13 +85,14 @@ fn puzzle_panel(puzzle: Puzzle, label: Str) -> Html {
   panel(puzzle.window, picture, "Diagonals in a Window", label, instructions)
 }
 
-fn key_panel(design: Design, label: Str, palette: Palette?) -> Html {
+fn key_panel(design: Design, label: Str, own_glass: Glass?) -> Html {
   window = design.puzzle.window
+  glass = own_glass else glass_art.usual_glass(design)
   picture: Html = """
     {frame_art.frame(window.outline(), :colored)}
-    {glass_art.glass(window, design.key, palette)}
+    {glass_art.pieces(window, glass)}
     {glass_art.lead(window, design.key)}
-    {grid_art.rim(window)}{glass_art.thread(window, design.key, palette)}
+    {grid_art.rim(window)}{glass_art.thread(window, design.key, glass)}
     {grid_art.numbers(design.puzzle, 0.2)}
     """
   panel(window, picture, "Key", label, [])

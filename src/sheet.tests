@@ -176,8 +176,8 @@ test "a sheet with both is the puzzle's sheet, with the key's to the right of it
   expect sheet_size(both).0 == sheet_size(bare).0 + sheet_size(key).0
 }
 
-fn palette_of(listed: [Rgb]) -> Palette {
-  palette.parse(listed.map(color => color.hex(6)).join(","))
+fn glass_of(design: Design, listed: [Rgb]) -> Glass {
+  glass_art.own_glass(design, palette.parse(listed.map(color => color.hex(6)).join(",")))
 }
 
 // Three different colors, and up to nine more that may repeat them.
@@ -194,8 +194,8 @@ test "a palette's glass is flat, and has all of its colors that there are strips
   more: List<Rgb>,
 ) {
   listed = listed_colors(first, more)
-  page =
-    Panel(draw(made(Window(shape, columns, rows), :easy, seed), seed, :key, palette_of(listed)))
+  design = made(Window(shape, columns, rows), :easy, seed)
+  page = Panel(draw(design, seed, :key, glass_of(design, listed)))
   check_glass(page)
   legible.check_lines(page)
   pieces = page.glass()
@@ -208,7 +208,7 @@ test "a palette's glass is flat, and has all of its colors that there are strips
 test "no color of a palette takes over the window" {
   design = made(Window(each(Shape.all), 10, 15), :easy, each(1, 2, 3))
   for count in 3..=12 {
-    areas = Panel(draw(design, 1, :key, palette_of(twelve_colors[..count]))).tint_areas()
+    areas = Panel(draw(design, 1, :key, glass_of(design, twelve_colors[..count]))).tint_areas()
 
     // None has more than an even share and an eighth of the window.
     whole = areas.sum()
@@ -218,7 +218,7 @@ test "no color of a palette takes over the window" {
 
 test "a palette with no dark color changes nothing but the glass" {
   design = made(Window(each(Shape.all), 5, 6), :hard, 1)
-  own = palette_of(twelve_colors)
+  own = glass_of(design, twelve_colors)
   expect draw(design, 1, :puzzle, own) == draw(design, 1, :puzzle)
   for show in [Show.key, Show.both] {
     expect Panel(draw(design, 1, show, own)).without_tints()
@@ -228,7 +228,7 @@ test "a palette with no dark color changes nothing but the glass" {
 
 test "a dark color adds a thread to the key, and changes nothing else but the glass" {
   design = made(Window(each(Shape.all), 5, 6), :hard, 1)
-  own = palette_of([0xffffff, 0xf2b705, each(0, 0x26242b, 0x1b2a49, 0x5c0a1e)])
+  own = glass_of(design, [0xffffff, 0xf2b705, each(0, 0x26242b, 0x1b2a49, 0x5c0a1e)])
   expect draw(design, 1, :puzzle, own) == draw(design, 1, :puzzle)
   marked = Panel(draw(design, 1, :both, own)).without_tints()
   expect marked.count(element => element.layer == "thread") == 1
@@ -240,7 +240,7 @@ test "the lines can be seen on any shade of gray, or of a pure hue" {
   design = made(Window(:rectangle, 3, 3), :easy, 1)
   hue = each(0x010101, 0x010000, 0x000100, 0x000001)
   for level in 0..=255 {
-    page = Panel(draw(design, 1, :key, palette_of([hue * level, 0xfdf0d5, 0xf2b705])))
+    page = Panel(draw(design, 1, :key, glass_of(design, [hue * level, 0xfdf0d5, 0xf2b705])))
     legible.check_lines(page)
   }
 }
@@ -255,7 +255,7 @@ test "nothing is painted over the numbers, and no glass over the lines" {
   design = made(Window(:arch, 5, 6), :hard, 1)
   expect layers(draw(design, 1, :puzzle)) == ["frame", "panes", "rim", "numbers"]
   expect layers(draw(design, 1, :key)) == ["frame", "glass", "lead", "rim", "numbers"]
-  expect layers(draw(design, 1, :key, palette_of([0, 0x808080, 0xffffff])))
+  expect layers(draw(design, 1, :key, glass_of(design, [0, 0x808080, 0xffffff])))
     == ["frame", "glass", "lead", "rim", "thread", "numbers"]
 }
 
