@@ -1,5 +1,4 @@
 // The command: reads the options, makes a puzzle, and prints or saves its picture or its steps.
-import big
 import cli
 import io
 import random
@@ -7,12 +6,10 @@ import ./destination
 import ./glass_art
 import ./maker { Design }
 import ./outline { Shape }
-import ./palette { Palette }
-import ./sheet
+import ./output { NoSuchStep, Show, StepNumber }
+import ./palette
 import ./solver { Level }
-import ./step { Step }
 import ./tinting
-import ./walkthrough
 import ./window { Length, Window, max_area }
 
 // A seed that the program picks is short enough to copy from a printed page.
@@ -20,13 +17,6 @@ const picked_seeds = 1_000_000
 
 // The endings of formats that this program never writes.
 const foreign_endings: List<Text> = [".png", ".ppm", ".jpg", ".jpeg", ".gif", ".pdf"]
-
-type Output = both | puzzle | key | steps | hint
-
-// However large it is, one that's past the last step is told how many steps there are.
-type StepNumber = big.Integer where it.sign() > 0, "must be at least 1"
-
-type NoSuchStep { step_count: Int }
 
 // Makes a stained glass puzzle of diagonals, as an SVG picture.
 // Columns times rows may be at most 10000.
@@ -42,7 +32,7 @@ data Options {
   rows: Length = 15,       // its height in panes
   level: Level = :medium,  // how hard the puzzle is
   seed: u64?,              // repeat the puzzle with this seed in its caption
-  show: Output = :both,    // what to show
+  show: Show = :both,      // what to show
   step: StepNumber?,       // the step that a hint draws, from 1
   tints: Text?,            // the colors of the key's glass, with commas between them
   out: cli.File?,          // save it here instead of printing it
@@ -66,33 +56,9 @@ fn with_size_limit(take e: cli.Error) -> cli.Error {
 }
 
 // The name's ending, if it promises a format that the file wouldn't have.
-fn wrong_ending(name: Str, show: Output) -> Text? {
+fn wrong_ending(name: Str, show: Show) -> Text? {
   ending = ".{(try name.cut_last('.').1).lower_ascii()}"
   if foreign_endings.has(ending) or (ending == ".svg" and show is :steps) { ending } else { none }
-}
-
-fn render(design: Design, seed: u64, options: Options, tints: Palette?) -> Text {
-  // One set of options serves every page, so colors that don't suit the key are refused for all.
-  own_glass = tints.map(own => glass_art.own_glass(design, own))
-  match options.show {
-    :both => sheet.draw(design, seed, :both, own_glass)
-    :puzzle => sheet.draw(design, seed, :puzzle)
-    :key => sheet.draw(design, seed, :key, own_glass)
-    :steps => "{sheet.label_of(design, seed)}\n"
-      + walkthrough.text(design.puzzle, walkthrough.steps_of(design))
-    :hint => {
-      steps = walkthrough.steps_of(design)
-      at = chosen_step(steps, design.level, options.step)
-      sheet.hint(design.puzzle, sheet.label_of(design, seed), steps[..at], steps[at])
-    }
-  }
-}
-
-// Counts from 0.
-fn chosen_step(steps: [Step], level: Level, asked: StepNumber?) -> Int {
-  number = asked else return walkthrough.sticking_point(steps, level)
-  if number.to_int() is some(small) and small <= steps.size { return small - 1 }
-  fail NoSuchStep { step_count: steps.size }
 }
 
 fn main() -> u8 {
@@ -125,7 +91,11 @@ fn main() -> u8 {
   seed = options.seed else u64(Random.below(picked_seeds))
   var rng = random.new(seed)
   design = maker.make(window, options.level, edit rng) catch _ { panic("the window has room") }
-  output = render(design, seed, options, tints) catch e {
+  text = {
+    // One set of options serves every page, so colors that don't suit the key are refused for all.
+    own_glass = tints.map(own => glass_art.own_glass(design, own))
+    output.render(design, seed, options.show, own_glass, options.step)
+  } catch e {
     return io.report(2, match e {
       NoSuchStep { step_count } =>
         "diagonals: --step may be at most {step_count}, this puzzle's number of steps"
@@ -134,7 +104,7 @@ fn main() -> u8 {
     })
   }
 
-  io.save_or_print(options.out?.path(), add => add(output)) catch e {
+  io.save_or_print(options.out?.path(), add => add(text)) catch e {
     return io.report(3, "diagonals: {e}")
   }
 

@@ -7,14 +7,9 @@ import ./grid_art
 import ./hint_art
 import ./maker { Design }
 import ./puzzle { Puzzle }
-import ./solver
 import ./step { Step }
 import ./svg { px }
-import ./tinting
-import ./walkthrough
 import ./window { Window }
-
-pub type Show = both | puzzle | key
 
 // Lengths are in panes.
 const margin = 2.6
@@ -38,43 +33,30 @@ const about_slanting_alike = "Two neighboring panes make a V if their lines meet
   + "If no V fits the numbers, they slant alike, and so do two that a chain of such pairs links. "
   + "Neighbors that slant alike give exactly one line to each end of the side that they share."
 
-// Without glass of its own, the key has the usual six tints.
-pub fn draw(design: Design, seed: u64, show: Show, own_glass: Glass? = none) -> Text {
-  // A bare sheet is drawn without the code that draws an answer, or the code that finds one.
-  claim if show is :puzzle {
-    glass_art.pieces never called and glass_art.lead never called
-  }
-
-  claim if show is :puzzle { tinting.tinted never called }
-  claim if show is :puzzle {
-    grid_art.segment never called and glass_art.thread never called
-  }
-
-  claim solver.deduce never called and walkthrough.steps_of never called
-
-  window = design.puzzle.window
-  label = label_of(design, seed)
-  width = panel_width(window)
-  panels: List<Html> = match show {
-    :both => [
-      puzzle_panel(design.puzzle, label),
-      svg.moved(width, 0.0, key_panel(design, label, own_glass)),
-    ]
-    :puzzle => [puzzle_panel(design.puzzle, label)]
-    :key => [key_panel(design, label, own_glass)]
-  }
-
-  height = F64(window.rows) + 2.0 * margin + caption_height
-  svg.document("Diagonals in a Window: {label}", width * F64(panels.size), height, panels)
-}
-
-// The options and the seed that make this design again.
-pub fn label_of(design: Design, seed: u64) -> Text {
-  window = design.puzzle.window
-  "{design.level.name} · {window.shape.name} {window.columns} × {window.rows} · seed {seed}"
-}
-
 // This takes a Puzzle and not a Design, so that it can't give the answer away.
+pub fn bare(puzzle: Puzzle, label: Str) -> Text {
+  document(puzzle.window, label, [puzzle_panel(puzzle, label)])
+}
+
+pub fn key(design: Design, label: Str, own_glass: Glass?) -> Text {
+  document(design.puzzle.window, label, [key_panel(design, label, own_glass)])
+}
+
+// The puzzle, with its key to the right.
+pub fn both(design: Design, label: Str, own_glass: Glass?) -> Text {
+  window = design.puzzle.window
+  document(window, label, [
+    puzzle_panel(design.puzzle, label),
+    svg.moved(panel_width(window), 0.0, key_panel(design, label, own_glass)),
+  ])
+}
+
+fn document(window: Window, label: Str, panels: [Html]) -> Text {
+  width = panel_width(window) * F64(panels.size)
+  height = F64(window.rows) + 2.0 * margin + caption_height
+  svg.document("Diagonals in a Window: {label}", width, height, panels)
+}
+
 fn puzzle_panel(puzzle: Puzzle, label: Str) -> Html {
   picture: Html = """
     {frame_art.frame(puzzle.window.outline(), :uncolored)}

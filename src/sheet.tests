@@ -3,12 +3,14 @@ import colors
 import ./legible
 import ./model { Picture }
 import ./outline { Shape }
+import ./output { Show, label_of, render }
 import ./pair { Pair, Pairing }
 import ./palette { Rgb }
 import ./printed { Element, Panel }
 import ./samples { made, twelve_colors }
 import ./solver { Level }
 import ./step { Count }
+import ./walkthrough
 import ./window { Diagonal }
 import ./worked
 
@@ -24,13 +26,13 @@ test "the printed key is the only answer to the printed puzzle" (
   seed: u32,
 ) {
   design = made(Window(shape, 5, 6), level, seed)
-  bare = Panel(draw(design, seed, :puzzle)).picture()
+  bare = Panel(render(design, seed, :puzzle)).picture()
   expect bare == model.picture_of(design.puzzle, [])
-  expect bare.answers() == [Panel(draw(design, seed, :key)).picture()]
+  expect bare.answers() == [Panel(render(design, seed, :key)).picture()]
 }
 
 test "the bare puzzle has no glass and no lead" {
-  page = draw(made(Window(:arch, 5, 6), :hard, 1), 1, :puzzle)
+  page = render(made(Window(:arch, 5, 6), :hard, 1), 1, :puzzle)
   expect not page.contains(each("glass", "lead", "url("))
 }
 
@@ -63,15 +65,15 @@ test "a bare sheet is any other puzzle's, byte for byte, but for its numbers and
   seed: u32,
 ) {
   window = Window(shape, 6, 7)
-  other = draw(made(window, level, Int(seed) + 1), u64(seed) + 1, :puzzle)
+  other = render(made(window, level, Int(seed) + 1), u64(seed) + 1, :puzzle)
   blank = Blank(other.replace("seed {Int(seed) + 1}<", "seed {seed}<"))
   design = made(window, level, seed)
-  expect draw(design, seed, :puzzle) == blank.with_numbers_of(model.picture_of(design.puzzle, []))
+  expect render(design, seed, :puzzle) == blank.with_numbers_of(model.picture_of(design.puzzle, []))
 }
 
 test "the key has two triangles of glass for each pane, in tints that it defines" {
   window = Window(:rose, 9, 9)
-  page = draw(made(window, :easy, 1), 1, :key)
+  page = render(made(window, :easy, 1), 1, :key)
   expect all_between(page, "class=\"glass\"", "</g>").join("").count("z") == 2 * window.panes().size
   expect Set.of(all_between(page, "url(#", ")"))
     == Set.of(all_between(page, "<radialGradient id=\"", "\""))
@@ -129,11 +131,11 @@ test "the printed glass fits the lines, in whole strips that differ from their n
   rows: Modest,
   seed: u32,
 ) {
-  check_glass(Panel(draw(made(Window(shape, columns, rows), :easy, seed), seed, :key)))
+  check_glass(Panel(render(made(Window(shape, columns, rows), :easy, seed), seed, :key)))
 }
 
 test "the printed glass is right in a window of the default size" {
-  check_glass(Panel(draw(made(Window(each(Shape.all), 10, 15), :hard, 1), 1, :key)))
+  check_glass(Panel(render(made(Window(each(Shape.all), 10, 15), :hard, 1), 1, :key)))
 }
 
 // The most that two colors such as "#5b93f5" differ by in red, in green or in blue.
@@ -144,7 +146,7 @@ fn contrast(one: Str, other: Str) -> Int {
 }
 
 test "the six tints can be told apart, both where they're pale and where they're deep" {
-  page = Panel(draw(made(Window(:rose, 9, 9), :easy, 1), 1, :key))
+  page = Panel(render(made(Window(:rose, 9, 9), :easy, 1), 1, :key))
   tints = Set.of(page.glass().map(piece => piece.colors)).keys()
   expect tints.size == 6
   for at, tint in tints {
@@ -171,7 +173,8 @@ fn sheet_size(page: Str) -> (F64, F64) {
 
 test "a sheet with both is the puzzle's sheet, with the key's to the right of it" {
   design = made(Window(:gothic, each(5, 12), 6), :medium, 1)
-  (both, bare, key) = (draw(design, 1, :both), draw(design, 1, :puzzle), draw(design, 1, :key))
+  (both, bare, key) =
+    (render(design, 1, :both), render(design, 1, :puzzle), render(design, 1, :key))
   expect marks(both) == marks(bare) + marks(key, sheet_size(bare).0)
   expect sheet_size(both).0 == sheet_size(bare).0 + sheet_size(key).0
 }
@@ -195,7 +198,7 @@ test "a palette's glass is flat, and has all of its colors that there are strips
 ) {
   listed = listed_colors(first, more)
   design = made(Window(shape, columns, rows), :easy, seed)
-  page = Panel(draw(design, seed, :key, glass_of(design, listed)))
+  page = Panel(render(design, seed, :key, glass_of(design, listed)))
   check_glass(page)
   legible.check_lines(page)
   pieces = page.glass()
@@ -208,7 +211,7 @@ test "a palette's glass is flat, and has all of its colors that there are strips
 test "no color of a palette takes over the window" {
   design = made(Window(each(Shape.all), 10, 15), :easy, each(1, 2, 3))
   for count in 3..=12 {
-    areas = Panel(draw(design, 1, :key, glass_of(design, twelve_colors[..count]))).tint_areas()
+    areas = Panel(render(design, 1, :key, glass_of(design, twelve_colors[..count]))).tint_areas()
 
     // None has more than an even share and an eighth of the window.
     whole = areas.sum()
@@ -219,28 +222,28 @@ test "no color of a palette takes over the window" {
 test "a palette with no dark color changes nothing but the glass" {
   design = made(Window(each(Shape.all), 5, 6), :hard, 1)
   own = glass_of(design, twelve_colors)
-  expect draw(design, 1, :puzzle, own) == draw(design, 1, :puzzle)
+  expect render(design, 1, :puzzle, own) == render(design, 1, :puzzle)
   for show in [Show.key, Show.both] {
-    expect Panel(draw(design, 1, show, own)).without_tints()
-      == Panel(draw(design, 1, show)).without_tints()
+    expect Panel(render(design, 1, show, own)).without_tints()
+      == Panel(render(design, 1, show)).without_tints()
   }
 }
 
 test "a dark color adds a thread to the key, and changes nothing else but the glass" {
   design = made(Window(each(Shape.all), 5, 6), :hard, 1)
   own = glass_of(design, [0xffffff, 0xf2b705, each(0, 0x26242b, 0x1b2a49, 0x5c0a1e)])
-  expect draw(design, 1, :puzzle, own) == draw(design, 1, :puzzle)
-  marked = Panel(draw(design, 1, :both, own)).without_tints()
+  expect render(design, 1, :puzzle, own) == render(design, 1, :puzzle)
+  marked = Panel(render(design, 1, :both, own)).without_tints()
   expect marked.count(element => element.layer == "thread") == 1
   expect marked.filter(element => element.layer != "thread")
-    == Panel(draw(design, 1, :both)).without_tints()
+    == Panel(render(design, 1, :both)).without_tints()
 }
 
 test "the lines can be seen on any shade of gray, or of a pure hue" {
   design = made(Window(:rectangle, 3, 3), :easy, 1)
   hue = each(0x010101, 0x010000, 0x000100, 0x000001)
   for level in 0..=255 {
-    page = Panel(draw(design, 1, :key, glass_of(design, [hue * level, 0xfdf0d5, 0xf2b705])))
+    page = Panel(render(design, 1, :key, glass_of(design, [hue * level, 0xfdf0d5, 0xf2b705])))
     legible.check_lines(page)
   }
 }
@@ -253,9 +256,9 @@ fn layers(page: Str) -> List<Text> {
 
 test "nothing is painted over the numbers, and no glass over the lines" {
   design = made(Window(:arch, 5, 6), :hard, 1)
-  expect layers(draw(design, 1, :puzzle)) == ["frame", "panes", "rim", "numbers"]
-  expect layers(draw(design, 1, :key)) == ["frame", "glass", "lead", "rim", "numbers"]
-  expect layers(draw(design, 1, :key, glass_of(design, [0, 0x808080, 0xffffff])))
+  expect layers(render(design, 1, :puzzle)) == ["frame", "panes", "rim", "numbers"]
+  expect layers(render(design, 1, :key)) == ["frame", "glass", "lead", "rim", "numbers"]
+  expect layers(render(design, 1, :key, glass_of(design, [0, 0x808080, 0xffffff])))
     == ["frame", "glass", "lead", "rim", "thread", "numbers"]
 }
 
@@ -266,7 +269,7 @@ test "what a reader needs can be seen, in any window" (
   seed: u32,
 ) {
   design = made(Window(shape, columns, rows), :easy, seed)
-  (bare, key) = (Panel(draw(design, seed, :puzzle)), Panel(draw(design, seed, :key)))
+  (bare, key) = (Panel(render(design, seed, :puzzle)), Panel(render(design, seed, :key)))
   legible.check_panes(bare)
   legible.check_lines(key)
   for page in [bare, key] { legible.check_numbers(page) }
@@ -274,7 +277,7 @@ test "what a reader needs can be seen, in any window" (
 
 test "each number is on a disc, which is smaller in the key" {
   (show, radius) = each((Show.puzzle, "8.4"), (Show.key, "6"))
-  page = Panel(draw(made(Window(:arch, 5, 6), :hard, 1), 1, show))
+  page = Panel(render(made(Window(:arch, 5, 6), :hard, 1), 1, show))
   discs = page.find("numbers", "circle")
   expect discs.map(disc => disc.origin) == page.find("numbers", "text").map(text => text.origin)
   expect discs.all(disc => disc.attributes["r"] == radius)
@@ -293,7 +296,7 @@ test "the rim runs round the panes, and the sheet has room for it and the frame"
   rows: Modest,
 ) {
   design = made(Window(shape, 2 * columns, rows), :easy, 1)
-  text = draw(design, 1, each(Show.puzzle, Show.key))
+  text = render(design, 1, each(Show.puzzle, Show.key))
   page = Panel(text)
   rim = page.find("rim", "path")[0]
   middles = rim.subpaths().map(side => {
@@ -362,7 +365,7 @@ fn layer_of(page: Str, layer: Str) -> List<Element> {
 
 test "a hint has the bare puzzle's frame, panes and numbers, and its marks can be seen" {
   design = made(Window(each(Shape.all), 5, 6), :hard, 1)
-  bare = draw(design, 1, :puzzle)
+  bare = render(design, 1, :puzzle)
   for (page, wording) in hints_of(design) {
     legible.check_hint_marks(Panel(page))
     for layer in ["frame", "panes", "rim", "numbers"] {

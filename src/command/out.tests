@@ -4,7 +4,8 @@ import server/scenarios {
   CommandResult, check_all_or_nothing, main_host, read_file, run_command, write_file,
 }
 import ../main { with_tool }
-import ./runs { refusal_of, shows, small, twelve_steps }
+import ../output { Show }
+import ./runs { refusal_of, small, twelve_steps }
 
 test "--out saves what would have been printed" with scenarios {
   with_tool(() => {
@@ -45,13 +46,12 @@ fn spelled(ending: Str, capitals: u8) -> Text {
 }
 
 test "a name is refused just if it ends as a format that its file wouldn't have" (
-  show_choice: u8,
+  show: Show,
   capitals: u8,
   stem_choice: u8,
 ) with scenarios {
-  show = shows[show_choice % shows.size]
   stem = ["window", "window.png", "window.svg", "été.", ".a", "folder.png/a"][stem_choice % 6]
-  options = "--columns 3 --rows 3 --seed 4 --show {show}"
+  options = "--columns 3 --rows 3 --seed 4 --show {show.name}"
   with_tool(() => {
     write_file("folder.png/old", "")
     contents = run_command(options).stdout
@@ -63,7 +63,7 @@ test "a name is refused just if it ends as a format that its file wouldn't have"
         check_wrong_name("{options} --out {name}")
 
         // That's known before the window is looked at.
-        check_wrong_name("--columns 1 --level hard --show {show} --out {name}")
+        check_wrong_name("--columns 1 --level hard --show {show.name} --out {name}")
       } else {
         expect run_command("{options} --out {name}") == CommandResult {}
         expect read_file(name) == contents

@@ -8,8 +8,6 @@ pub const small = "--columns 4 --rows 4"
 // A medium puzzle whose last step avoids a loop, and whose key needs three colors.
 pub const twelve_steps = "--columns 5 --rows 5 --seed 7"
 
-pub const shows: List<Text> = ["both", "puzzle", "key", "steps", "hint"]
-
 pub const autumn = "d9480f,f2b705,6a994e,fdf0d5"
 
 // The numbers and lines of the key that's printed for these options.

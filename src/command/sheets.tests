@@ -2,14 +2,14 @@
 import server/scenarios { CommandResult, read_file, run_command }
 import ../legible
 import ../main { with_tool }
+import ../output { Show }
 import ../samples
-import ../sheet { Show }
 import ../window { Window }
 import ./runs { printed_key, saved_sheet, small }
 
 test "the command prints the sheet that's asked for, and nothing else" with scenarios {
-  show = each(Show.all)
-  expected = sheet.draw(samples.made(Window(:gothic, 4, 4), :medium, 7), 7, show)
+  show = each(Show.both, Show.puzzle, Show.key)
+  expected = output.render(samples.made(Window(:gothic, 4, 4), :medium, 7), 7, show)
   with_tool(() => {
     expect run_command("{small} --seed 7 --show {show.name}") == CommandResult { stdout: expected }
     expect run_command("{small} --seed 7 --show {show.name} --out old.svg") == CommandResult {}

@@ -2,10 +2,11 @@
 import server/scenarios { read_file, run_command }
 import ../legible
 import ../main { with_tool }
+import ../output { Show }
 import ../palette { Rgb }
 import ../printed { Panel }
 import ../samples
-import ./runs { autumn, check_wrong_option, printed_key, saved_sheet, shows, twelve_steps }
+import ./runs { autumn, check_wrong_option, printed_key, saved_sheet, twelve_steps }
 
 const twelve_tints = spelled_every_way(samples.twelve_colors)
 
@@ -116,8 +117,8 @@ test "a key that's within half, or can't be, keeps its first colors" with scenar
 }
 
 fn check_wrong_tints(options: Str, message: Str) {
-  for show in shows {
-    check_wrong_option("{options} --show {show}", ["--tints", message])
+  for show in Show.all {
+    check_wrong_option("{options} --show {show.name}", ["--tints", message])
   }
 }
 
