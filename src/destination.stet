@@ -1,10 +1,26 @@
-// Finds out whether a file could be saved, before there's anything to put in it.
+// The rules for --out: which names it takes, and whether its file could be saved, before there's
+// anything to put in it.
 import io
+import ./output { Show }
+
+// The endings of formats that this program never writes.
+const foreign_endings: List<Text> = [".png", ".ppm", ".jpg", ".jpeg", ".gif", ".pdf"]
+
+// The name promises a format that its file wouldn't have.
+pub type WrongEnding { pub ending: Text }
 
 type Abandoned {}
 
+pub fn check_ending(name: Str, show: Show) {
+  extension = name.cut_last('.').1 else return
+  ending = ".{extension.lower_ascii()}"
+  if foreign_endings.has(ending) or (ending == ".svg" and show is :steps) {
+    fail WrongEnding { ending }
+  }
+}
+
 // Fails as `io.save_or_print` would, if the fault is in the name or its folder. It changes no file.
-pub fn check(path: Path) {
+pub fn check_place(path: Path) {
   // To open a pipe is to wait for its reader, and to close it is to tell them that it's finished.
   if is_stream(path) { return }
 

@@ -4,19 +4,24 @@ import io
 import random
 import ./destination
 import ./glass_art
-import ./maker { Design }
+import ./maker
 import ./outline { Shape }
-import ./output { NoSuchStep, Show, StepNumber }
+import ./output { Show, StepNumber }
 import ./palette
 import ./solver { Level }
 import ./tinting
 import ./window { Length, Window, max_area }
 
+const program: Literal = "diagonals"
+
 // A seed that the program picks is short enough to copy from a printed page.
 const picked_seeds = 1_000_000
 
-// The endings of formats that this program never writes.
-const foreign_endings: List<Text> = [".png", ".ppm", ".jpg", ".jpeg", ".gif", ".pdf"]
+table Refusal  | exit_code: u8 {
+  no_room      | 1
+  wrong_option | 2
+  cannot_write | 3
+}
 
 // Makes a stained glass puzzle of diagonals, as an SVG picture.
 // Columns times rows may be at most 10000.
@@ -37,8 +42,6 @@ data Options {
   tints: Text?,            // the colors of the key's glass, with commas between them
   out: cli.File?,          // save it here instead of printing it
 }
-  where columns * rows <= max_area, "columns times rows may be at most 10000",
-    step is none or show is :hint, "--step needs --show hint"
 
 Options is cli.Cli {
   shape as "--shape",
@@ -49,64 +52,76 @@ Options is cli.Cli {
   out as "-o --out"
 }
 
-// For a side that's out of range, cli gives only that side's range, or none if it overflows.
-fn with_size_limit(take e: cli.Error) -> cli.Error {
-  if e.reason is not :invalid or (e.name != "--columns" and e.name != "--rows") { return e }
-  cli.invalid("diagonals", "{e.name} must be at least 1, and columns times rows at most {max_area}")
-}
-
-// The name's ending, if it promises a format that the file wouldn't have.
-fn wrong_ending(name: Str, show: Show) -> Text? {
-  ending = ".{(try name.cut_last('.').1).lower_ascii()}"
-  if foreign_endings.has(ending) or (ending == ".svg" and show is :steps) { ending } else { none }
-}
-
 fn main() -> u8 {
-  options = cli.read<Options>("diagonals") catch e { return cli.report(with_size_limit(e)) }
-  tints = options.tints.map(list => palette.parse(list)) catch e {
-    return cli.report(cli.invalid("diagonals", "--tints: {e}"))
-  }
-
-  if options.out is some(file) and wrong_ending(file.text(), options.show) is some(ending) {
-    return cli.report(
-      cli.invalid(
-        "diagonals",
-        "--out can't end in {ending}: pictures are SVG, and steps are plain text",
+  run() catch e {
+    return match e {
+      cli.Error(stop) => cli.report(stop)
+      palette.ListError(why) => refuse_like_cli("--tints: {why}")
+      destination.WrongEnding { ending } =>
+        refuse_like_cli("--out can't end in {ending}: pictures are SVG, and steps are plain text")
+      maker.NoRoom { level } => refuse(
+        :no_room,
+        "this window has no {level.name} puzzle. Try at least 3 columns and 3 rows.",
       )
-    )
-  }
-
-  window = Window(options.shape, options.columns, options.rows)
-  if not maker.has_room(window, options.level) {
-    return io.report(
-      1,
-      "diagonals: this window has no {options.level.name} puzzle. Try at least 3 columns and 3 rows.",
-    )
-  }
-
-  if options.out is some(file) {
-    destination.check(file.path()) catch e { return io.report(3, "diagonals: {e}") }
-  }
-
-  seed = options.seed else u64(Random.below(picked_seeds))
-  var rng = random.new(seed)
-  design = maker.make(window, options.level, edit rng) catch _ { panic("the window has room") }
-  text = {
-    // One set of options serves every page, so colors that don't suit the key are refused for all.
-    own_glass = tints.map(own => glass_art.own_glass(design, own))
-    output.render(design, seed, options.show, own_glass, options.step)
-  } catch e {
-    return io.report(2, match e {
-      NoSuchStep { step_count } =>
-        "diagonals: --step may be at most {step_count}, this puzzle's number of steps"
-      tinting.TooFewTints {} =>
-        "diagonals: --tints: strips that share a line differ, so this key needs 3 different colors"
-    })
-  }
-
-  io.save_or_print(options.out?.path(), add => add(text)) catch e {
-    return io.report(3, "diagonals: {e}")
+      tinting.TooFewTints {} => refuse(
+        :wrong_option,
+        "--tints: strips that share a line differ, so this key needs 3 different colors",
+      )
+      output.NoSuchStep { step_count } =>
+        refuse(:wrong_option, "--step may be at most {step_count}, this puzzle's number of steps")
+      io.Error(why) => refuse(:cannot_write, "{why}")
+    }
   }
 
   0
 }
+
+// The first check that fails ends the run, so their order here is the order of refusals in
+// NOTES.md.
+fn run() {
+  options = read_options()
+  tints = options.tints.map(list => palette.parse(list))
+  if options.out is some(file) { destination.check_ending(file.text(), options.show) }
+  window = Window(options.shape, options.columns, options.rows)
+  maker.check_room(window, options.level)
+  if options.out is some(file) { destination.check_place(file.path()) }
+
+  // This may take many minutes, so only the checks that need the puzzle come after it.
+  seed = options.seed else u64(Random.below(picked_seeds))
+  var rng = random.new(seed)
+  design = maker.make(window, options.level, edit rng)
+
+  // One set of options serves every page, so colors that don't suit the key are refused for all.
+  own_glass = tints.map(own => glass_art.own_glass(design, own))
+  text = output.render(design, seed, options.show, own_glass, options.step)
+  io.save_or_print(options.out?.path(), add => add(text))
+}
+
+// The rules that span two options are here, since a `where`'s message can't name `max_area`.
+fn read_options() -> Options {
+  claim if succeeds { result.columns * result.rows <= max_area }
+
+  options = cli.read<Options>(program) catch e { fail with_size_limit(e) }
+  if options.columns * options.rows > max_area {
+    fail cli.invalid(program, "columns times rows may be at most {max_area}")
+  }
+
+  if options.step is not none and options.show is not :hint {
+    fail cli.invalid(program, "--step needs --show hint")
+  }
+
+  options
+}
+
+// For a side that's out of range, cli gives only that side's range, or none if it overflows.
+fn with_size_limit(take e: cli.Error) -> cli.Error {
+  if e.reason is not :invalid or (e.name != "--columns" and e.name != "--rows") { return e }
+  cli.invalid(program, "{e.name} must be at least 1, and columns times rows at most {max_area}")
+}
+
+fn refuse(refusal: Refusal, message: LogLine) -> u8 {
+  io.report(refusal.exit_code, "{program}: {message}")
+}
+
+// For an option that's wrong whatever the puzzle. It exits with 2, and points to --help.
+fn refuse_like_cli(message: LogLine) -> u8 { cli.report(cli.invalid(program, message)) }

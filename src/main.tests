@@ -13,14 +13,14 @@ pub fn with_tool(scene: fn()) {
 pub type Side = Int where 1 <= it <= 10_000
 
 // Making a puzzle this large takes too long for a test, so this command stops after its options.
-fn read_options() -> u8 {
-  _ = cli.read<Options>("diagonals") catch e { return cli.report(e) }
+fn stop_after_options() -> u8 {
+  _ = read_options() catch e { return cli.report(e) }
   0
 }
 
 test "the options of a window that's just within the limit are accepted" (side: Side)
     with scenarios {
-  scenarios.run(read_options, autostart: false, () => {
+  scenarios.run(stop_after_options, autostart: false, () => {
     for columns in [side, 1, 2, 100, 10_000] {
       expect run_command("--columns {columns} --rows {10_000 / columns}") == CommandResult {}
     }

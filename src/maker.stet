@@ -12,7 +12,7 @@ const tries_against_giveaways = 1000
 const max_tries = 2 * tries_against_giveaways
 
 // The window has no puzzle of that level.
-pub type NoRoom {}
+pub type NoRoom { pub level: Level }
 
 // A finished puzzle and its key.
 pub type Design {
@@ -33,14 +33,11 @@ pub type Design {
   claim @level is :easy or can_finish(@puzzle, :counting_and_loops) == (@level is :medium)
 
 pub fn make(window: Window, level: Level, edit rng: Rng) -> Design {
-  claim if succeeds { result.puzzle.window == window and result.level == level }
+  // So no search starts until `check_room` has passed.
+  proved require has_room(window, level)
 
-  // A refusal comes before any search, so it's quick and doesn't depend on the seed.
-  claim if fails { pattern.choose_lines never called }
-  claim fails == not has_room(window, level)
-  claim if level is :easy { succeeds }
+  claim result.puzzle.window == window and result.level == level
 
-  if not has_room(window, level) { fail NoRoom {} }
   for tries in 0..max_tries {
     key = pattern.choose_lines(window, edit rng)
     giveaways_first = level is not :easy and tries < tries_against_giveaways
@@ -52,8 +49,17 @@ pub fn make(window: Window, level: Level, edit rng: Rng) -> Design {
   panic("a window with room for a level soon gives a puzzle of it")
 }
 
+// This does no search, so it's quick and doesn't depend on the seed.
+pub fn check_room(window: Window, level: Level) {
+  claim pattern.choose_lines never called
+  claim fails == not has_room(window, level)
+  claim if level is :easy { succeeds }
+
+  if not has_room(window, level) { fail NoRoom { level } }
+}
+
 // Whether a puzzle in this window could need the step that this level adds.
-pub fn has_room(window: Window, level: Level) -> Bool {
+fn has_room(window: Window, level: Level) -> Bool {
   match level {
     :easy => true
     // A loop needs four panes around a corner, which is then the top left corner of one of them.

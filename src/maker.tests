@@ -77,8 +77,8 @@ test "a medium puzzle is found even where it needs a giveaway, or an unlucky see
 }
 
 test "a window that's too small for its level is refused" {
-  expect made(Window(:rectangle, 1, 1), :hard, 1) fails NoRoom {}
-  expect made(Window(:rectangle, 6, 1), :medium, 1) fails NoRoom {}
+  expect made(Window(:rectangle, 1, 1), :hard, 1) fails NoRoom { .. }
+  expect made(Window(:rectangle, 6, 1), :medium, 1) fails NoRoom { .. }
 }
 
 // Tries every answer with every choice of its numbers, so the window has to be tiny.
@@ -142,7 +142,7 @@ test "only a window that's one pane across, or a medium gothic 3 by 2, is refuse
   window = Window(each(Shape.all), columns, rows)
   is_narrow = min(columns, rows) == 1
   if (level is not :easy and is_narrow) or (level is :medium and window == Window(:gothic, 3, 2)) {
-    expect made(window, level, 1) fails NoRoom {}
+    expect made(window, level, 1) fails NoRoom { .. }
   } else {
     design = made(window, level, 1)
     expect picture_of(design.puzzle, []).answers() == [picture_of(design.puzzle, design.key)]

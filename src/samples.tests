@@ -26,6 +26,7 @@ pub fn loose_puzzle(window: Window, seed: Int) -> Puzzle {
 }
 
 pub fn made(window: Window, level: Level, seed: Int) -> Design {
+  maker.check_room(window, level)
   var rng = random.new(seed)
   maker.make(window, level, edit rng)
 }

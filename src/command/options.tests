@@ -1,14 +1,18 @@
-// The help, wrong options, and windows that are too large or too small.
+// The help, wrong options, windows that are too large or too small, and the order of refusals.
 import server/scenarios { run_command }
 import ../main { Side, with_tool }
 import ../outline { Shape }
 import ../solver { Level }
-import ./runs { autumn, check_wrong_option, refusal_of }
+import ../window { max_area }
+import ./runs { autumn, check_wrong_option, refusal_of, twelve_steps }
 
 test "the help gives the limit, and describes steps, hints and tints" with scenarios {
   with_tool(() => {
     help = run_command("--help").stdout
     expect help.contains("Columns times rows may be at most 10000.") and not help.contains("65535")
+
+    // The help is a comment, so only this keeps it in step with the code.
+    expect help.contains("at most {max_area}.")
     expect ["--show steps", "--show hint", "--step N"].all(words => help.contains(words))
     expect ["--tints LIST", "--tints {autumn}", "12 colors"].all(words => help.contains(words))
   })
@@ -72,4 +76,24 @@ test "a window that's too large or too small is refused for steps and hints too"
     check_wrong_option("--columns 101 --rows 100 {show}", ["10000"])
     expect refusal_of("--columns 1 --level hard {show}", 1) == no_room
   })
+}
+
+const two_colors = "--tints d9480f,f2b705"
+
+// Each run has two faults or more. With it are the exit code and some words of the one that wins.
+const rival_faults: List<(Text, Int, Text)> = [
+  ("--columns 101 --rows 100 --step 3", 2, "10000"),
+  ("--step 3 --tints gold", 2, "--step needs --show hint"),
+  ("--seed 7 --show hint --step 0 --out nodir/hint.svg", 2, "--step"),
+  ("--tints gold --out a.png", 2, "gold"),
+  ("--columns 1 --level hard --tints d9480f,#D9480F", 2, "one color isn't enough"),
+  ("--columns 1 --out nodir/a.png", 2, "can't end in .png"),
+  ("--columns 3 --rows 2 --seed 7 --out nodir/a.svg", 1, "no medium puzzle"),
+  ("{twelve_steps} {two_colors} --out old.svg/key.svg", 3, "folder"),
+  ("{twelve_steps} {two_colors} --show hint --step 13", 2, "3 different colors"),
+]
+
+test "of several faults, the one that's checked first is reported" with scenarios {
+  (options, exit_code, words) = each(rival_faults)
+  with_tool(() => { expect refusal_of(options, exit_code).contains(words) })
 }
