@@ -63,6 +63,61 @@ test "a hard step lists its pairs under it" with scenarios {
   check_steps("--shape rectangle --columns 3 --rows 3 --level hard --seed 40", expected)
 }
 
+test "a hard step may rest on a long chain of pairs" with scenarios {
+  expected = """
+    hard · arch 4 × 4 · seed 269
+    1. Panes A3 and B3 give one line, so the 3 at B3 needs all its open panes: draw A2-B3, C2-B3.
+      Panes A3 and A4 slant alike: no V fits the 1 at A4.
+      Panes A4 and B4 slant alike: no V fits the 1 at B5.
+      Panes D3 and D4 slant alike: no V fits the 2 at D4 and the 1 at E4.
+      Panes C3 and C4 slant alike: no V fits the 2 at C4 and the 2 at D4.
+      Panes B3 and B4 slant alike: no V fits the 2 at C4.
+    2. The 1 at B2 needs all its open panes: draw C1-B2.
+    3. The 1 at C1 has all its lines: draw D1-C2.
+    4. The 2 at D2 needs all its open panes: draw D2-C3, D2-E3.
+    5. The 1 at C3 has all its lines: draw B3-C4, D3-C4.
+    6. The 3 at B3 has all its lines: draw A3-B4.
+    7. The 2 at D3 needs all its open panes: draw D3-E4.
+    8. The 1 at A4 needs all its open panes: draw A4-B5.
+    9. The 2 at C4 has all its lines: draw B4-C5, D4-C5.
+    10. The 2 at D4 needs all its open panes: draw D4-E5.
+    """
+
+  check_steps("--shape arch --columns 4 --rows 4 --level hard --seed 269", expected)
+}
+
+test "the label has the whole of the largest seed" with scenarios {
+  expected = """
+    easy · rose 3 × 3 · seed 18446744073709551615
+    1. The 0 at D1 has all its lines: draw C1-D2.
+    2. The 1 at C1 has all its lines: draw B1-C2.
+    3. The 1 at A4 needs all its open panes: draw B3-A4.
+    4. The 1 at B3 has all its lines: draw B2-A3, B2-C3, C3-B4.
+    5. The 1 at A2 needs all its open panes: draw B1-A2.
+    6. The 0 at C4 has all its lines: draw C3-D4.
+    7. The 1 at D3 needs all its open panes: draw C2-D3.
+    """
+
+  check_steps(
+    "--shape rose --columns 3 --rows 3 --level easy --seed 18446744073709551615",
+    expected,
+  )
+}
+
+test "two colors that suit the key leave its steps alone" with scenarios {
+  expected = """
+    easy · rectangle 4 × 1 · seed 2
+    1. The 0 at A1 has all its lines: draw B1-A2.
+    2. The 1 at B2 needs all its open panes: draw C1-B2.
+    3. The 2 at D2 needs all its open panes: draw C1-D2, E1-D2.
+    """
+
+  check_steps(
+    "--shape rectangle --columns 4 --rows 1 --level easy --seed 2 --tints d9480f,f2b705",
+    expected,
+  )
+}
+
 test "the corners after Z are AA, AB and on" with scenarios {
   expected = """
     easy · rectangle 28 × 1 · seed 2
