@@ -1,16 +1,12 @@
 // Draws an answer as stained glass: tinted strips, with lead between them.
-import colors
 import markup
 import ./grid_art { corner_point }
+import ./ink
+import ./line_art
 import ./maker { Design }
 import ./palette { Palette, Rgb }
 import ./tinting { Strip }
 import ./window { Diagonal, Slant, Window }
-
-const lead_color: Rgb = 0x26242b
-
-// The lead hardly shows on a flat color that has less contrast with it, by WCAG's measure.
-const min_lead_contrast = 2.0
 
 type Hue = cobalt | amber | ruby | emerald | sky | violet
 
@@ -82,37 +78,21 @@ fn piece(window: Window, strip: Strip<Tint>) -> Html {
 pub fn lead(window: Window, lines: [Slant?]) -> Html {
   path = lead_path(window, lines)
   """
-    <path class="lead" fill="none" stroke="#{lead_color.hex(6)}" stroke-width="3.5" d="{path}"/>
+    <path class="lead" fill="none" stroke="{ink.dark}" stroke-width="3.5" d="{path}"/>
     """
 }
 
 fn lead_path(window: Window, lines: [Slant?]) -> Text {
-  var path = ""
-  for pane, line in lines {
-    slant = line else continue
-    path.add(grid_art.segment(window, Diagonal { pane, slant }))
-  }
-
-  path
+  diagonals = window.panes().filter_map(pane => Diagonal { pane, slant: try lines[pane] })
+  line_art.path(window, diagonals)
 }
 
 // If a palette has a dark color, a white thread runs down the middle of the lead and the rim. No
 // single ink would show on every palette, but one of these two shows on any color.
 pub fn thread(window: Window, lines: [Slant?], glass: Glass) -> Html {
-  if not glass.choices.any(tint => tint is :flat(color) and hides_lead(color)) { return "" }
+  if not glass.choices.any(tint => tint is :flat(color) and ink.hides_dark(color)) { return "" }
   path = lead_path(window, lines) + grid_art.rim_path(window)
   """
     <path class="thread" fill="none" stroke="#fff" stroke-width="1.3" d="{path}"/>
     """
 }
-
-// Even black has too little contrast with the lead, so only a lighter color can have enough.
-fn hides_lead(color: Rgb) -> Bool {
-  luminance(color) + 0.05 < min_lead_contrast * (luminance(lead_color) + 0.05)
-}
-
-fn luminance(color: Rgb) -> F64 {
-  0.2126 * light(color >> 16) + 0.7152 * light((color >> 8) & 0xff) + 0.0722 * light(color & 0xff)
-}
-
-fn light(channel: Int) -> F64 { colors.srgb_to_linear(F64(channel) / 255.0) }

@@ -1,20 +1,17 @@
 // Draws what a reader is given: the panes and the numbers. It never sees an answer.
 import markup
+import ./ink
 import ./puzzle { Puzzle }
 import ./svg { px }
-import ./window { Diagonal, Quarter, Window }
+import ./window { Quarter, Window }
 
-// The radius of a number's disc, on a sheet that a reader works on.
+// The radius of a number's disc, on a sheet that a reader works on and in a key.
 pub const puzzle_disc = 0.28
+pub const key_disc = 0.2
 
 pub fn corner_point(window: Window, corner: Int) -> Text {
   (x, y) = window.position(corner)
   svg.point(F64(x), F64(y))
-}
-
-pub fn segment(window: Window, diagonal: Diagonal) -> Text {
-  (upper, lower) = window.ends(diagonal)
-  "M{corner_point(window, upper)}L{corner_point(window, lower)}"
 }
 
 pub fn squares(window: Window, panes: [Size]) -> Text {
@@ -28,9 +25,10 @@ pub fn empty_panes(window: Window) -> Html {
     """
 }
 
+// This has to be the lead's color. See `ink.dark`.
 pub fn rim(window: Window) -> Html {
   """
-    <path class="rim" fill="none" stroke="#26242b" stroke-width="2.5" d="{rim_path(window)}"/>
+    <path class="rim" fill="none" stroke="{ink.dark}" stroke-width="2.5" d="{rim_path(window)}"/>
     """
 }
 
@@ -57,12 +55,12 @@ pub fn numbers(puzzle: Puzzle, radius: F64) -> Html {
     number = puzzle.numbers[corner] else continue
     discs.push("""
       <g transform="translate({corner_point(puzzle.window, corner)})">
-      <circle r="{px(radius)}" fill="#fff" stroke="#26242b"/><text y="{px(radius / 2.0)}">{number}</text>
+      <circle r="{px(radius)}" fill="#fff" stroke="{ink.dark}"/><text y="{px(radius / 2.0)}">{number}</text>
       </g>
       """)
   }
 
   """
-    <g class="numbers" font-size="{px(radius * 1.4)}" font-weight="bold" fill="#26242b">{discs}</g>
+    <g class="numbers" font-size="{px(radius * 1.4)}" font-weight="bold" fill="{ink.dark}">{discs}</g>
     """
 }

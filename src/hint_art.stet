@@ -2,11 +2,13 @@
 import markup
 import ./frame_art
 import ./grid_art { corner_point }
+import ./ink
+import ./line_art
 import ./names
 import ./puzzle { Puzzle }
 import ./step { Step }
 import ./svg { px }
-import ./window { Diagonal, Window }
+import ./window { Window }
 
 // How far the corners' names are from the window's rectangle. The frame's tip may reach 2.02.
 const letters_gap = 2.3
@@ -14,6 +16,9 @@ const numbers_gap = 2.05
 
 // The room that the picture needs around that rectangle, for a row number of five digits.
 pub const margin = 3.5
+
+// The fill of the panes and the rings that a step names.
+const highlight = "#f6c453"
 
 // This takes no key and no later step, so that it can't give them away.
 pub fn picture(puzzle: Puzzle, earlier: [Step], shown: Step) -> Html {
@@ -23,20 +28,16 @@ pub fn picture(puzzle: Puzzle, earlier: [Step], shown: Step) -> Html {
     {frame_art.frame(window.outline(), :uncolored)}
     {corner_names(window)}
     {grid_art.empty_panes(window)}
-    <path class="marked-panes" fill="#f6c453" stroke="#6b675f"
+    <path class="marked-panes" fill="{highlight}" stroke="{ink.gray}"
       d="{grid_art.squares(window, shown.named_panes(window))}"/>
     {grid_art.rim(window)}
-    <path class="earlier-lines" fill="none" stroke="#6b675f" stroke-width="2"
-      d="{path_of(window, earlier_lines)}"/>
+    <path class="earlier-lines" fill="none" stroke="{ink.gray}" stroke-width="2"
+      d="{line_art.path(window, earlier_lines)}"/>
     <path class="new-lines" fill="none" stroke="#8f0f28" stroke-width="6"
-      d="{path_of(window, shown.lines)}"/>
+      d="{line_art.path(window, shown.lines)}"/>
     {rings(window, shown.named_numbers(puzzle))}
     {grid_art.numbers(puzzle, grid_art.puzzle_disc)}
     """
-}
-
-fn path_of(window: Window, lines: [Diagonal]) -> Text {
-  lines.map(line => grid_art.segment(window, line)).join("")
 }
 
 // Each of these shows as a second ring, around a number's disc.
@@ -49,7 +50,7 @@ fn rings(window: Window, corners: [Size]) -> Html {
   }
 
   """
-    <g class="marked-numbers" fill="#f6c453" stroke="#26242b" stroke-width="1.8">{circles}</g>
+    <g class="marked-numbers" fill="{highlight}" stroke="{ink.dark}" stroke-width="1.8">{circles}</g>
     """
 }
 
@@ -67,7 +68,7 @@ fn corner_names(window: Window) -> Html {
   // Three wide letters only fit between their neighbors in smaller type.
   letter_size = if names.column(window.columns).size < 3 { 12 } else { 9 }
   """
-    <g class="columns" font-size="{letter_size}" fill="#26242b">{letters}</g>
-    <g class="rows" font-size="12" fill="#26242b" text-anchor="end">{numbers}</g>
+    <g class="columns" font-size="{letter_size}" fill="{ink.dark}">{letters}</g>
+    <g class="rows" font-size="12" fill="{ink.dark}" text-anchor="end">{numbers}</g>
     """
 }

@@ -1,7 +1,7 @@
 // What the command prints for a design: one of its sheets, or its steps.
 import big
 import ./glass_art { Glass }
-import ./grid_art
+import ./line_art
 import ./maker { Design }
 import ./sheet
 import ./solver { Level }
@@ -30,9 +30,7 @@ pub fn render(
     glass_art.pieces never called and glass_art.lead never called
   }
 
-  claim if show is :puzzle {
-    grid_art.segment never called and glass_art.thread never called
-  }
+  claim if show is :puzzle { line_art.path never called and glass_art.thread never called }
 
   claim if show is :puzzle { tinting.tinted never called }
   claim if show is :both | :puzzle | :key {

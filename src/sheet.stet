@@ -5,6 +5,7 @@ import ./frame_art
 import ./glass_art { Glass }
 import ./grid_art
 import ./hint_art
+import ./ink
 import ./maker { Design }
 import ./puzzle { Puzzle }
 import ./step { Step }
@@ -75,7 +76,7 @@ fn key_panel(design: Design, label: Str, own_glass: Glass?) -> Html {
     {glass_art.pieces(window, glass)}
     {glass_art.lead(window, design.key)}
     {grid_art.rim(window)}{glass_art.thread(window, design.key, glass)}
-    {grid_art.numbers(design.puzzle, 0.2)}
+    {grid_art.numbers(design.puzzle, grid_art.key_disc)}
     """
   panel(window, picture, "Key", label, [])
 }
@@ -98,9 +99,9 @@ fn panel(window: Window, picture: Html, heading: Str, label: Str, notes: [Text])
 
 fn caption(heading: Str, label: Str, notes: [Html]) -> Html {
   """
-    <text y="{px(0.3)}" font-family="Georgia, serif" font-size="24" fill="#26242b">{heading}</text>
-    <text y="{px(1.05)}" font-size="12" fill="#6b675f">{label}</text>
-    <g font-size="13" fill="#26242b">{notes}</g>
+    <text y="{px(0.3)}" font-family="Georgia, serif" font-size="24" fill="{ink.dark}">{heading}</text>
+    <text y="{px(1.05)}" font-size="12" fill="{ink.gray}">{label}</text>
+    <g font-size="13" fill="{ink.dark}">{notes}</g>
     """
 }
 

@@ -248,6 +248,11 @@ test "the lines can be seen on any shade of gray, or of a pure hue" {
   }
 }
 
+test "the rim is the color of the lead, so they need their thread at the same time" {
+  key = Panel(render(made(Window(:arch, 5, 6), :hard, 1), 1, :key))
+  expect key.rim().style["stroke"] == key.find("lead", "path")[0].style["stroke"]
+}
+
 fn layers(page: Str) -> List<Text> {
   var names = marks(page).map(element => copy element.layer).filter(name => name != "")
   names.dedup()
