@@ -15,7 +15,7 @@ const letters_gap = 2.3
 const numbers_gap = 2.05
 
 // The room that the picture needs around that rectangle, for a row number of five digits.
-pub const margin = 3.5
+pub const room_for_names = 3.5
 
 // The fill of the panes and the rings that a step names.
 const highlight = "#f6c453"

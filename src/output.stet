@@ -1,6 +1,7 @@
 // What the command prints for a design: one of its sheets, or its steps.
 import big
 import ./glass_art { Glass }
+import ./hint_sheet
 import ./line_art
 import ./maker { Design }
 import ./sheet
@@ -46,7 +47,7 @@ pub fn render(
     :hint => {
       steps = walkthrough.steps_of(design)
       at = chosen_step(steps, design.level, step_number)
-      sheet.hint(design.puzzle, label, steps[..at], steps[at])
+      hint_sheet.draw(design.puzzle, label, steps[..at], steps[at])
     }
   }
 }

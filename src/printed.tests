@@ -73,6 +73,20 @@ fn point(text: Str) -> (F64, F64) {
   (x, y)
 }
 
+// What's painted on a sheet, as it would lie if it were moved to the right.
+pub fn marks(page: Str, right: F64 = 0.0) -> List<Element> {
+  elements(page)
+    .filter(element => element.name is not "svg" | "title" | "rect" | "g")
+    .map(element => Element { ..element, origin: (element.origin.0 + right, element.origin.1) })
+}
+
+// The layers of a sheet, in the order in which they're painted.
+pub fn layers(page: Str) -> List<Text> {
+  var names = marks(page).map(element => copy element.layer).filter(name => name != "")
+  names.dedup()
+  names
+}
+
 // The pieces of a path, each without its M.
 pub fn Element.subpaths(self) -> List<Text> {
   if @attributes["d"].is_empty() { return [] }
