@@ -1,4 +1,4 @@
-// What a reader can do by counting and by avoiding loops, with steps in any order. The claims about
+// What a reader can do by counting and by avoiding loops, in any order. The claims about
 // levels are stated in these terms. None of this runs, and it uses nothing of the solver's.
 part proofs/reader
 
@@ -9,27 +9,30 @@ import ./window { Diagonal, Quarter, Slant, Window }
 pub type Skill = counting | counting_and_loops
 
 // Why a line has to be drawn. The first two name a corner, and where the line's pane is from it.
-pub type Reason =
+pub type Rule =
   | has_enough(Size, Quarter)
   | needs_all(Size, Quarter)
   | other_would_loop
   | slants_alike
 
-pub data Step { line: Diagonal, reason: Reason }
+// A single line. A printed step (step.stet) may draw several, and is kept apart from these terms.
+pub data Deduction { line: Diagonal, rule: Rule }
 
-pub spec data Work { steps: List<Step> }
+pub spec data Work { deductions: List<Deduction> }
 
-// Some series of steps draws a line in every pane.
+// Some series of deductions draws a line in every pane.
 pub spec fn can_finish(puzzle: Puzzle, skill: Skill) -> Bool {
-  any work: Work { fills(puzzle.window, after_steps(puzzle, skill, work.steps)) }
+  any work: Work {
+    fills(puzzle.window, after_deductions(puzzle, skill, work.deductions))
+  }
 }
 
-// The drawing starts blank, and a step whose reason doesn't hold draws nothing.
-pub spec fn after_steps(puzzle: Puzzle, skill: Skill, steps: [Step]) -> [Slant?] {
+// The drawing starts blank, and a deduction whose rule doesn't apply draws nothing.
+pub spec fn after_deductions(puzzle: Puzzle, skill: Skill, deductions: [Deduction]) -> [Slant?] {
   claim result.size == puzzle.window.corner_count()
 
-  last = steps.last() else return blank(puzzle.window)
-  lines = after_steps(puzzle, skill, steps[..steps.size - 1])
+  last = deductions.last() else return blank(puzzle.window)
+  lines = after_deductions(puzzle, skill, deductions[..deductions.size - 1])
   if may_take(puzzle, skill, lines, last) {
     lines.with_item_at(last.line.pane, last.line.slant)
   } else {
@@ -44,20 +47,20 @@ pub spec fn blank(window: Window) -> [Slant?] {
   range_list(0, window.corner_count()).map(_ => no_line)
 }
 
-pub spec fn may_take(puzzle: Puzzle, skill: Skill, lines: [Slant?], step: Step) -> Bool {
+pub spec fn may_take(puzzle: Puzzle, skill: Skill, lines: [Slant?], deduction: Deduction) -> Bool {
   window = puzzle.window
-  is_open(window, lines, step.line.pane) and match step.reason {
+  is_open(window, lines, deduction.line.pane) and match deduction.rule {
     // A number that has all its lines turns the others away.
-    :has_enough(corner, quarter) => window.spoke(corner, quarter) == step.line.flipped()
+    :has_enough(corner, quarter) => window.spoke(corner, quarter) == deduction.line.flipped()
       and puzzle.numbers.get(corner) is some(some(number))
       and number == lines_at(window, lines, corner)
     // One that needs all its open panes takes them.
-    :needs_all(corner, quarter) => window.spoke(corner, quarter) == step.line
+    :needs_all(corner, quarter) => window.spoke(corner, quarter) == deduction.line
       and puzzle.numbers.get(corner) is some(some(number))
       and number == lines_at(window, lines, corner) + open_panes_at(window, lines, corner)
     // If two corners are already connected, a pane between them takes its other diagonal.
     :other_would_loop =>
-      skill is :counting_and_loops and ends_are_joined(window, lines, step.line.flipped())
+      skill is :counting_and_loops and ends_are_joined(window, lines, deduction.line.flipped())
     // This is the hard level's step, which neither skill includes.
     :slants_alike => false
   }
@@ -78,12 +81,12 @@ pub spec fn open_along(window: Window, lines: [Slant?], spoke: Diagonal?) -> Int
   if spoke is some(diagonal) and is_open(window, lines, diagonal.pane) { 1 } else { 0 }
 }
 
-// Some series of steps draws just these lines.
+// Some series of deductions draws just these lines.
 pub spec fn can_draw(puzzle: Puzzle, skill: Skill, lines: [Slant?]) -> Bool {
   opaque
-  any work: Work { after_steps(puzzle, skill, work.steps) == lines }
+  any work: Work { after_deductions(puzzle, skill, work.deductions) == lines }
 }
 
 pub spec fn is_stuck(puzzle: Puzzle, skill: Skill, lines: [Slant?]) -> Bool {
-  every step: Step { not may_take(puzzle, skill, lines, step) }
+  every deduction: Deduction { not may_take(puzzle, skill, lines, deduction) }
 }

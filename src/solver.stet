@@ -1,12 +1,12 @@
 // Solves a puzzle as a reader would: a step at a time, and never by guessing.
-part pairing, proofs/solver
+part pair_search, proofs/solver
 
 import graph { UnionFind }
 import ./board { Board, is_part_of }
 import ./pair { Pair, Pairing }
 import ./puzzle { Number, Puzzle, ends_are_joined, fills, is_drawn, lines_along, lines_at }
 import ./reader {
-  Reason, Skill, Step, can_draw, can_finish, is_stuck, may_take, open_along, open_panes_at,
+  Deduction, Rule, Skill, can_draw, can_finish, is_stuck, may_take, open_along, open_panes_at,
 }
 import ./window { Diagonal, Quarter, Slant, Window }
 
@@ -123,17 +123,18 @@ fn Solver.sweep(edit self, places: [Size]) {
   }
 }
 
-// The reason is only for the proof.
-fn Solver.draw(edit self, line: Diagonal, reason: Reason) {
+// The rule is only for the proof.
+fn Solver.draw(edit self, line: Diagonal, rule: Rule) {
   proved require every answer: List<Slant?> {
     if @puzzle.has_answer(answer) { is_drawn(answer, line) }
   }
 
   proved require if @level is not :hard and is_answerable(@puzzle) {
-    may_take(@puzzle, @level.skill(), @board.lines, Step { line, reason })
+    may_take(@puzzle, @level.skill(), @board.lines, Deduction { line, rule })
   }
 
-  proof reader.a_reader_can_go_on(@puzzle, @level.skill(), @board.lines, Step { line, reason })
+  proof reader.a_reader_can_go_on(@puzzle, @level.skill(), @board.lines, Deduction { line, rule })
+
   @board.draw(line)
   @step_count += 1
 }

@@ -1,4 +1,4 @@
-// What follows from a reader's steps.
+// What follows from a reader's deductions.
 part of reader
 
 pub proof fn if_one_reader_is_stuck_none_can_finish(
@@ -10,46 +10,55 @@ pub proof fn if_one_reader_is_stuck_none_can_finish(
   require puzzle.has_answer(answer), is_part_of(stuck, answer), is_stuck(puzzle, skill, stuck)
   claim fills(puzzle.window, stuck) or not can_finish(puzzle, skill)
 
-  prove every work: Work { is_part_of(after_steps(puzzle, skill, work.steps), stuck) } by {
-    no_reader_gets_further(puzzle, skill, answer, stuck, work.steps)
+  prove every work: Work {
+    is_part_of(after_deductions(puzzle, skill, work.deductions), stuck)
+  } by {
+    no_reader_gets_further(puzzle, skill, answer, stuck, work.deductions)
   }
 }
 
-// The order of steps doesn't matter: if one reader is stuck, no other finds a line that they lack.
+// Their order doesn't matter: if one reader is stuck, no other finds a line that they lack.
 proof fn no_reader_gets_further(
   puzzle: Puzzle,
   skill: Skill,
   answer: [Slant?],
   stuck: [Slant?],
-  steps: [Step],
+  deductions: [Deduction],
 ) {
   require puzzle.has_answer(answer), is_part_of(stuck, answer), is_stuck(puzzle, skill, stuck)
-  claim is_part_of(after_steps(puzzle, skill, steps), stuck)
+  claim is_part_of(after_deductions(puzzle, skill, deductions), stuck)
 
-  if steps.last() is some(last) {
-    earlier = steps[..steps.size - 1]
+  if deductions.last() is some(last) {
+    earlier = deductions[..deductions.size - 1]
     no_reader_gets_further(puzzle, skill, answer, stuck, earlier)
-    if may_take(puzzle, skill, after_steps(puzzle, skill, earlier), last) {
-      step_was_taken(puzzle, skill, answer, stuck, after_steps(puzzle, skill, earlier), last)
+    if may_take(puzzle, skill, after_deductions(puzzle, skill, earlier), last) {
+      deduction_was_made(
+        puzzle,
+        skill,
+        answer,
+        stuck,
+        after_deductions(puzzle, skill, earlier),
+        last,
+      )
     }
   }
 }
 
-// A step's reason still holds when more of the answer is drawn.
-proof fn step_was_taken(
+// A rule still applies when more of the answer is drawn.
+proof fn deduction_was_made(
   puzzle: Puzzle,
   skill: Skill,
   answer: [Slant?],
   stuck: [Slant?],
   lines: [Slant?],
-  step: Step,
+  deduction: Deduction,
 ) {
   require puzzle.has_answer(answer), is_part_of(stuck, answer), is_part_of(lines, stuck)
-  require may_take(puzzle, skill, lines, step), not may_take(puzzle, skill, stuck, step)
-  claim stuck[step.line.pane] == step.line.slant
+  require may_take(puzzle, skill, lines, deduction), not may_take(puzzle, skill, stuck, deduction)
+  claim stuck[deduction.line.pane] == deduction.line.slant
 
-  if step.reason is :other_would_loop {
-    other = step.line.flipped()
+  if deduction.rule is :other_would_loop {
+    other = deduction.line.flipped()
     board.joined_in_whole(
       puzzle.window,
       lines,
@@ -62,7 +71,7 @@ proof fn step_was_taken(
 }
 
 proof fn work_draws(puzzle: Puzzle, skill: Skill, work: Work, lines: [Slant?]) {
-  require after_steps(puzzle, skill, work.steps) == lines
+  require after_deductions(puzzle, skill, work.deductions) == lines
   claim can_draw(puzzle, skill, lines)
 }
 
@@ -70,24 +79,30 @@ pub proof fn a_reader_starts_blank(puzzle: Puzzle, skill: Skill, lines: [Slant?]
   require lines.size == puzzle.window.corner_count(), every line in lines { line is none }
   claim can_draw(puzzle, skill, lines)
 
-  work_draws(puzzle, skill, Work { steps: [] }, lines)
+  work_draws(puzzle, skill, Work { deductions: [] }, lines)
 }
 
-pub proof fn a_reader_can_go_on(puzzle: Puzzle, skill: Skill, lines: [Slant?], step: Step) {
-  claim if can_draw(puzzle, skill, lines) and may_take(puzzle, skill, lines, step) {
-    can_draw(puzzle, skill, lines.with_item_at(step.line.pane, step.line.slant))
+pub proof fn a_reader_can_go_on(
+  puzzle: Puzzle,
+  skill: Skill,
+  lines: [Slant?],
+  deduction: Deduction,
+) {
+  claim if can_draw(puzzle, skill, lines) and may_take(puzzle, skill, lines, deduction) {
+    can_draw(puzzle, skill, lines.with_item_at(deduction.line.pane, deduction.line.slant))
   }
 
   prove every work: Work {
-    if after_steps(puzzle, skill, work.steps) == lines and may_take(puzzle, skill, lines, step) {
-      can_draw(puzzle, skill, lines.with_item_at(step.line.pane, step.line.slant))
+    if after_deductions(puzzle, skill, work.deductions) == lines
+        and may_take(puzzle, skill, lines, deduction) {
+      can_draw(puzzle, skill, lines.with_item_at(deduction.line.pane, deduction.line.slant))
     }
   } by {
     work_draws(
       puzzle,
       skill,
-      Work { steps: work.steps + [step] },
-      lines.with_item_at(step.line.pane, step.line.slant),
+      Work { deductions: work.deductions + [deduction] },
+      lines.with_item_at(deduction.line.pane, deduction.line.slant),
     )
   }
 }
