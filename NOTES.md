@@ -19,7 +19,7 @@
 
 ### Refusals
 - A run with several faults reports the first in this order, with the exit code in brackets:
-  1. an option that's wrong in itself, or a window over the limit (2)
+  1. an option that can't be read, then a window over the limit, then a `--step` with no hint (2)
   2. a `--tints` list that can't be read, or has just one color (2)
   3. an `--out` with a wrong ending (2)
   4. a window with no room for its level (1)
@@ -27,12 +27,16 @@
   6. once the puzzle is made, two colors that don't suit its key, and then a `--step` past the last (2)
   7. a failure in writing (3)
 - A window has no room only if it has no puzzle of the chosen level, for any seed. That's a medium or hard window that's one pane wide or tall, and a medium gothic 3 × 2, where no loop fits. An easier puzzle is never passed off instead.
-- An `--out` also has no place to go if it's a file that may not be replaced, a link that can't be followed, or a name that the system rejects. A pipe or a device isn't opened until the output is ready.
-- The first item of `--tints` that's empty or isn't a color is reported, even if the list is also too long. A space in an item makes it no color.
+- The limit on columns times rows holds for every shape, and a side that isn't given counts at its default.
+- An `--out` has no place to go if its folder is missing, isn't a folder or can't be written in. Nor has one that's itself a folder, a file that may not be replaced, a link that can't be followed, or a name that the system rejects. A pipe or a device isn't opened until the output is ready.
+- A `--step` is wrong if it's below 1, past the last step, or given without `--show hint`.
+- A `--tints` list is judged whatever `--show` is. Two colors are refused only if this key's strips need three.
+- A color may be in either case, with or without a leading `#`, but has no spaces. The first item that's empty or isn't a color is reported, even if the list is also too long.
 
 ### Puzzles
 - A puzzle keeps only the numbers that its level's steps need. Medium and hard ones lose their giveaways, such as 0 and 4, first, unless the window is so tiny that 1,000 tries at that miss the level.
 - A gothic or arched window that's too low for its arch gets a flatter one. A rose is a circle only if its columns and rows are equal, and otherwise has two round ends and straight sides.
+- A pane prints about 8 mm wide.
 - A key, steps or a hint with no `--seed` is for a new puzzle.
 
 ### Keys
@@ -43,7 +47,10 @@
 - The key repeats the puzzle's numbers, in smaller discs.
 
 ### Steps and hints
-- Of the hard steps on offer, one that needs the fewest rounds of pairing is taken, and of those the first number's in reading order.
+- Corners are named from A1, at the top left of the window's whole rectangle, and after Z come AA, AB and on. A line is named for its ends, upper first.
+- Each step is chosen afresh. It counts at the first number, in reading order, that settles an open pane. Failing that, it takes the first pane where a diagonal would close a loop.
+- Failing both, it takes a hard step that needs the fewest rounds of pairing, and of those the first number's in reading order. Under it are just the pairs that it rests on, each after those that it needs.
 - A hard step is always worded "Panes … give one line". Wherever "Pane B7 slants like pane A7" would hold, there's a step of that other form that rests on fewer pairs.
 - A pair names every number at the ends of its shared side, even if one of them would do.
-- A hint marks the numbers and panes in its step's pairs too. A loop step names neither, so its hint has only its line.
+- Without `--step`, a hint is for the first step of the kind that its level adds.
+- A hint has its step's text in the caption. Earlier lines are thin, and the step's own are heavy. The numbers that the step and its pairs name are ringed, and their panes are shaded. A loop step names neither, so its hint has only its line.
