@@ -48,11 +48,7 @@ fn search_from<Tint: Key + Plain>(
     every other: List<Tint> { not is_way_to_finish(layout, choices, tints, other) }
   }
 
-  rooms = Map.of(choices, tint => (tint, layout.room_beside(strip => tints[strip] == tint)))
-  prove every tint in choices {
-    rooms.get(tint) == layout.areas.sum() / 2 - area_so_far(layout.areas, tints, tint)
-  }
-
+  rooms = rooms_left(layout, choices, tints)
   free = List.filled_by(tints.size, strip => choices.filter(tint => {
     layout.areas[strip] <= rooms[tint]
       and not layout.neighbors[strip].any(other => tints[other] == tint)
@@ -102,6 +98,30 @@ fn search_from<Tint: Key + Plain>(
   }
 
   none
+}
+
+// How much more each choice may fill, given the strips that are tinted so far.
+fn rooms_left<Tint: Key + Plain>(
+  layout: Layout,
+  choices: [Tint],
+  tints: [Tint?],
+) -> Map<Tint, Int> {
+  proved require tints.size == layout.areas.size
+
+  claim every tint in choices {
+    result.get(tint) == layout.areas.sum() / 2 - area_so_far(layout.areas, tints, tint)
+  }
+
+  var rooms = Map<Tint, Int>()
+  for at, tint in choices {
+    invariant every done in choices[..at] {
+      rooms.get(done) == layout.areas.sum() / 2 - area_so_far(layout.areas, tints, done)
+    }
+
+    rooms[tint] = layout.room_beside(strip => tints[strip] == tint)
+  }
+
+  rooms
 }
 
 fn uses_all<Tint: Key + Plain>(choices: [Tint], tints: [Tint]) -> Bool {
