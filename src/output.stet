@@ -28,12 +28,13 @@ pub fn render(
 ) -> Text {
   // A bare sheet is drawn without the code that draws an answer, or the code that finds one.
   claim if show is :puzzle {
-    glass_art.pieces never called and glass_art.lead never called
+    tinting.tinted never called
+      and glass_art.pieces never called
+      and glass_art.lead never called
+      and glass_art.thread never called
+      and line_art.path never called
   }
 
-  claim if show is :puzzle { line_art.path never called and glass_art.thread never called }
-
-  claim if show is :puzzle { tinting.tinted never called }
   claim if show is :both | :puzzle | :key {
     solver.deduce never called and walkthrough.steps_of never called
   }
