@@ -45,7 +45,7 @@ The program exits with 1 if the window is too small for its level, with 2 for a 
 The proofs cover the puzzle, key and steps that a run works out, and stop before the SVG or the text is written. These things are proved:
 
 - The key has one diagonal in every pane, and every number matches the lines that touch it.
-- The solver never guesses, so a puzzle that it finishes has no second answer. It finishes just the puzzles that a reader can by counting, or at the medium level by counting and avoiding loops.
+- The solver never guesses, so a puzzle that it finishes has no second answer. At the easy and medium levels, it finishes just the puzzles that a reader could finish with that level's steps.
 - Each step draws only lines of the answer, in open panes. Its count or its loop is true, and the panes that it pairs do slant alike.
 - The strips cover every pane, none is cut in two, and two that share a line have different tints.
 - Only the tints on offer are used, and all of them if there are enough strips. With three or more, none has over half of the glass unless every such coloring gives one that much.
